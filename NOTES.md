@@ -1,0 +1,21 @@
+# Notes
+
+## Open questions
+- **The old Go module wasn't supplied.** legacy/ is written from SPEC.md's description of it. If the
+  real one counts listening time differently, the waits in src/menu.stet have to follow it.
+- **Which are "both average waits"?** They're taken to be those of the menu as it's supplied and of
+  the new menu. "Never increases" and "take longer" compare the same two.
+- **What if the current menu already breaks a limit or an approval?** The new one has to keep them
+  all, and still be no slower. If no such menu is found, none is printed.
+- **May a heading go under another heading?** Only if it's approved for that, as a destination has
+  to be. Otherwise "Cards" could end up under "Credit cards".
+- **What does a reserved key reserve?** Either one meaning in every menu, such as 0 for an agent, or
+  one choice's key in its menu, such as the 9 that's printed on the back of a card. Both are offered.
+
+## Rules that must always hold
+1. I can reach every destination, and in exactly one way.
+2. I only pass through headings that were approved for where I'm going.
+3. No menu offers me more keys than its limit, or lies deeper than the limit.
+4. A reserved key does what it did before.
+5. Together, the supplied calls never spend longer listening than they did.
+6. The report tells me the true waits, and names every destination that got slower.
