@@ -1,0 +1,65 @@
+// A telephone menu, and how long its callers listen.
+
+// The keys of a telephone, in the order that they're given out.
+pub const keypad: List<Text> = ["1", "2", "3", "4", "5", "6", "7", "8", "9", "0", "*", "#"]
+
+pub type Key = Text where keypad.has(it), "must be one of 0 to 9, * and #"
+pub type KeyLimit = Int where 1 <= it <= 12
+
+// A destination ends a caller's search, and a heading opens another menu.
+pub type Kind = destination(calls: Size) | heading(max_keys: KeyLimit?)
+
+// Something that a menu can offer.
+pub data Item { kind: Kind, prompt: Text, prompt_ms: Size, approved_under: List<Text> = [] }
+
+// All the destinations and headings, by name.
+pub data Catalog { items: Map<Text, Item> }
+
+// One line of a menu's outline. `under` has the headings that lead to it, outermost first, so it's
+// empty in the main menu.
+//
+// A whole menu is a list of choices in outline order. Each heading is followed by all that's under
+// it, and the choices of one menu come in the order that they're announced.
+pub data Choice { name: Text, key: Key, under: List<Text> = [] }
+
+pub fn Catalog.is_heading(self, name: Str) -> Bool {
+  @items.get(name) is some(item) and item.kind is :heading(_)
+}
+
+// Requires a name that's in the catalog.
+pub fn Catalog.item(self, name: Str) -> read Item {
+  @items.get(name) else panic("every choice is in the catalog")
+}
+
+// Nobody calls to reach a heading, so it has none.
+pub fn Item.calls(self) -> Size {
+  if @kind is :destination(calls) { calls } else { 0 }
+}
+
+// Returns true if a caller who is going to `goal` passes through the menu that offers `choice`.
+fn is_on_the_way(choice: Choice, goal: Choice) -> Bool {
+  choice.under.size <= goal.under.size and goal.under[..choice.under.size] == choice.under
+}
+
+// Returns how long a caller listens to reach `menu[at]`. In each menu on the way, they hear every
+// prompt up to the end of the one that they want, and then press its key.
+pub fn wait_ms(catalog: Catalog, menu: [Choice], at: Size) -> Int {
+  require at < menu.size
+
+  var wait = 0
+  for choice in menu[..at + 1] {
+    if is_on_the_way(choice, menu[at]) { wait += catalog.item(choice.name).prompt_ms }
+  }
+
+  wait
+}
+
+// Returns the time that all the supplied calls spend listening.
+pub fn total_ms(catalog: Catalog, menu: [Choice]) -> Int {
+  var total = 0
+  for at, choice in menu {
+    total += catalog.item(choice.name).calls() * wait_ms(catalog, menu, at)
+  }
+
+  total
+}

@@ -1,0 +1,37 @@
+// Small menus for the tests of several modules.
+import ./menu { Catalog, Choice, Item }
+
+pub fn destination(seconds: Size, calls: Size, take approved_under: List<Text> = []) -> Item {
+  Item { kind: :destination(calls), prompt: "For this", prompt_ms: seconds * 1000, approved_under }
+}
+
+pub fn heading(seconds: Size, take approved_under: List<Text> = []) -> Item {
+  Item { kind: :heading(none), prompt: "For these", prompt_ms: seconds * 1000, approved_under }
+}
+
+// Reads choices such as "2 cards/pin", which is the key 2 for pin in the menu under cards.
+pub fn outline(lines: [Str]) -> List<Choice> {
+  lines.map(line => {
+    (key, some(route)) = line.cut(' ') else panic("a line has a key and a route")
+    var under: List<Text> = route.split('/').map(name => "{name}")
+    name = under.pop() else panic("a route has a name")
+    Choice { name, key, under }
+  })
+}
+
+pub fn bank_catalog() -> Catalog {
+  Catalog {
+    items: Map.of_pairs([
+      ("loans", destination(4, 10, ["more"])),
+      ("cards", heading(2)),
+      ("pin", destination(3, 5, ["cards", "more"])),
+      ("lost", destination(5, 20, ["cards"])),
+      ("balance", destination(1, 100)),
+      ("more", heading(2, ["cards"])),
+    ]),
+  }
+}
+
+pub fn bank_menu() -> List<Choice> {
+  outline(["1 loans", "2 cards", "1 cards/pin", "2 cards/lost", "3 balance"])
+}
