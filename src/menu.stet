@@ -36,9 +36,9 @@ pub fn Item.calls(self) -> Size {
   if @kind is :destination(calls) { calls } else { 0 }
 }
 
-// Returns true if a caller who is going to `goal` passes through the menu that offers `choice`.
-fn is_on_the_way(choice: Choice, goal: Choice) -> Bool {
-  choice.under.size <= goal.under.size and goal.under[..choice.under.size] == choice.under
+// Returns true if a caller who is going to `goal` passes through the menu that has this choice.
+pub fn Choice.is_on_the_way_to(self, goal: Choice) -> Bool {
+  @under.size <= goal.under.size and goal.under[..@under.size] == @under
 }
 
 // Returns how long a caller listens to reach `menu[at]`. In each menu on the way, they hear every
@@ -48,7 +48,7 @@ pub fn wait_ms(catalog: Catalog, menu: [Choice], at: Size) -> Int {
 
   var wait = 0
   for choice in menu[..at + 1] {
-    if is_on_the_way(choice, menu[at]) { wait += catalog.item(choice.name).prompt_ms }
+    if choice.is_on_the_way_to(menu[at]) { wait += catalog.item(choice.name).prompt_ms }
   }
 
   wait

@@ -1,5 +1,6 @@
 // Small menus for the tests of several modules.
 import ./menu { Catalog, Choice, Item }
+import ./policy { Policy, ReservedKey }
 
 pub fn destination(seconds: Size, calls: Size, take approved_under: List<Text> = []) -> Item {
   Item { kind: :destination(calls), prompt: "For this", prompt_ms: seconds * 1000, approved_under }
@@ -34,4 +35,13 @@ pub fn bank_catalog() -> Catalog {
 
 pub fn bank_menu() -> List<Choice> {
   outline(["1 loans", "2 cards", "1 cards/pin", "2 cards/lost", "3 balance"])
+}
+
+pub fn bank_policy() -> Policy {
+  Policy {
+    catalog: bank_catalog(),
+    max_keys: 4,
+    max_depth: 2,
+    reserved_keys: [ReservedKey { key: "0", prompt: "To speak to an agent" }],
+  }
 }
