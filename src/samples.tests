@@ -45,3 +45,7 @@ pub fn bank_policy() -> Policy {
     reserved_keys: [ReservedKey { key: "0", prompt: "To speak to an agent" }],
   }
 }
+
+// The same bank, as the files that describe it.
+pub const bank_json: Str = embed "../test/small_bank.json"
+pub const bank_csv = "destination,calls\nloans,10\npin,5\nlost,20\nbalance,100\n"

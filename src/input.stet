@@ -1,0 +1,187 @@
+// Reads the menu file and the calls file, and refuses what's wrong with them.
+import csv
+import json { Json }
+import unicode
+import ./menu { Catalog, Choice, Item, Key, KeyLimit, Kind }
+import ./policy { Policy, ReservedKey, find_defect }
+
+// The rules and the calls, and the menu that's in use today. That menu is usable, but it may break
+// a limit or an approval, since those can be newer than it is.
+pub data Input { policy: Policy, current: List<Choice> }
+
+pub data BadInput { message: Text }
+
+type Phrase = Text where is_phrase(it), "must be one line, and not blank"
+type Seconds = Decimal(3)
+type PromptSeconds = Seconds where it > 0, "must be more than 0"
+type Depth = Size where it >= 1, "must be at least 1"
+
+fn is_phrase(text: Str) -> Bool {
+  not unicode.trim(text).is_empty() and not text.char_list().any(char => char.is_unsafe_to_print())
+}
+
+data MenuFile is Json {
+  max_keys: KeyLimit,
+  max_depth: Depth,
+  reserved_keys: List<ReservedKeyEntry> = [],
+  headings: List<HeadingEntry> = [],
+  destinations: List<DestinationEntry>,
+  menu: List<ChoiceEntry>,
+}
+
+data ReservedKeyEntry is Json { key: Key, prompt: Phrase }
+
+data DestinationEntry is Json {
+  name: Phrase,
+  prompt: Phrase?,
+  seconds: PromptSeconds,
+  approved_under: List<Phrase> = [],
+}
+
+data HeadingEntry is Json {
+  name: Phrase,
+  prompt: Phrase?,
+  seconds: PromptSeconds,
+  approved_under: List<Phrase> = [],
+  max_keys: KeyLimit?,
+}
+
+data ChoiceEntry is Json {
+  key: Key,
+  name: Phrase,
+  reserved: Bool = false,
+  menu: List<ChoiceEntry> = [],
+}
+
+data CallsRow { destination: Text, calls: Size }
+CallsRow is csv.Csv
+
+// Every destination starts with no calls. `add_calls` supplies them.
+pub fn read_menu(source: [u8]) -> Input {
+  file = json.decode_strict<MenuFile>(source) catch e { fail BadInput { message: "{e}" } }
+
+  var policy = Policy {
+    catalog: read_catalog(file),
+    max_keys: file.max_keys,
+    max_depth: file.max_depth,
+    reserved_keys: read_reserved_keys(file.reserved_keys),
+  }
+
+  var current = List<Choice>()
+  add_choices(file.menu, [], edit current, edit policy.reserved_choices)
+  if find_defect(policy, current) is some(defect) { fail BadInput { message: defect.message() } }
+
+  Input { policy, current }
+}
+
+fn read_catalog(file: MenuFile) -> Catalog {
+  var catalog = Catalog { items: Map() }
+  for entry in file.destinations {
+    item = new_item(:destination(0), entry.name, entry.prompt, entry.seconds, entry.approved_under)
+    add_item(edit catalog, entry.name, item)
+  }
+
+  for entry in file.headings {
+    kind = Kind.heading(entry.max_keys)
+    item = new_item(kind, entry.name, entry.prompt, entry.seconds, entry.approved_under)
+    add_item(edit catalog, entry.name, item)
+  }
+
+  for name, item in catalog.items {
+    for heading in item.approved_under {
+      if heading == name {
+        fail BadInput { message: "\"{name}\" is approved under itself" }
+      }
+
+      if not catalog.is_heading(heading) {
+        fail BadInput {
+          message: "\"{name}\" is approved under \"{heading}\", which isn't a heading",
+        }
+      }
+    }
+  }
+
+  catalog
+}
+
+fn new_item(
+  kind: Kind,
+  name: Str,
+  prompt: Phrase?,
+  seconds: PromptSeconds,
+  approved: [Phrase],
+) -> Item {
+  Item {
+    kind,
+    prompt: prompt else "For {name}",
+    prompt_ms: Size.of(seconds.units) else fail BadInput { message: "\"{name}\" is too long" },
+    approved_under: approved.map(heading => "{heading}"),
+  }
+}
+
+fn add_item(edit catalog: Catalog, name: Str, take item: Item) {
+  if catalog.items.has(name) { fail BadInput { message: "\"{name}\" is defined twice" } }
+  catalog.items[name] = item
+}
+
+fn read_reserved_keys(entries: [ReservedKeyEntry]) -> List<ReservedKey> {
+  for entry in entries {
+    if entries.count(other => other.key == entry.key) > 1 {
+      fail BadInput { message: "the key {entry.key} is reserved twice" }
+    }
+  }
+
+  entries.map(entry => ReservedKey { key: entry.key, prompt: entry.prompt })
+}
+
+// Adds these entries, and all that's below them, to the outline.
+fn add_choices(
+  entries: [ChoiceEntry],
+  under: [Text],
+  edit outline: List<Choice>,
+  edit reserved: List<Choice>,
+) {
+  for entry in entries {
+    // A key can only keep its meaning if the keys that lead to its menu keep theirs.
+    if not entry.reserved and entry.menu.first_where(inner => inner.reserved) is some(inner) {
+      fail BadInput { message: "\"{inner.name}\" is reserved, so \"{entry.name}\" has to be too" }
+    }
+
+    choice = Choice { name: entry.name, key: entry.key, under: copy under }
+    if entry.reserved { reserved.push(choice) }
+    outline.push(choice)
+    add_choices(entry.menu, choice.under + [choice.name], edit outline, edit reserved)
+  }
+}
+
+// Adds the counts in a CSV file. A destination may have any number of rows.
+pub fn Input.add_calls(edit self, source: [u8]) {
+  text = source.utf8() else fail BadInput { message: "it isn't UTF-8" }
+  rows = csv.decode<CallsRow>(text, ',') catch e { fail BadInput { message: "{e}" } }
+
+  for row in rows {
+    not_found = BadInput { message: "\"{row.destination}\" isn't a destination" }
+    edit item = @policy.catalog.items.get(row.destination) else fail not_found
+    :destination(calls) = item.kind else fail not_found
+    item.kind = :destination(Size.of(calls + row.calls) else fail too_large())
+  }
+
+  check_totals(@policy.catalog)
+}
+
+// No call can hear more than every prompt. So if that much fits in an Int for all the calls, so
+// does each total that's worked out later, here or in Go.
+fn check_totals(catalog: Catalog) {
+  var calls = 0, prompts_ms = 0
+  for _, item in catalog.items {
+    calls = calls.checked_add(item.calls()) else fail too_large()
+    prompts_ms = prompts_ms.checked_add(item.prompt_ms) else fail too_large()
+  }
+
+  if calls == 0 { fail BadInput { message: "there are no calls" } }
+  if calls.checked_mul(prompts_ms) is none { fail too_large() }
+}
+
+fn too_large() -> BadInput {
+  BadInput { message: "the listening time of these calls is too large to add up" }
+}

@@ -1,0 +1,103 @@
+import ./menu { total_ms }
+import ./samples { bank_csv, bank_json, bank_menu, bank_policy, outline }
+
+// Returns the complaint about the bank's menu file, once a part of it has been replaced.
+fn menu_error(part: Str, replacement: Str) -> Text {
+  expect bank_json.contains(part)
+  _ = read_menu(bank_json.replace(part, replacement)) catch e { return e.message }
+  "accepted"
+}
+
+fn with_calls(calls_csv: Str) -> Input {
+  var input = read_menu(bank_json)
+  input.add_calls(calls_csv)
+  input
+}
+
+fn calls_error(calls_csv: Str) -> Text {
+  _ = with_calls(calls_csv) catch e { return e.message }
+  "accepted"
+}
+
+test "the files give the menu, the rules and the calls" {
+  input = with_calls(bank_csv)
+  expect input.current == bank_menu()
+  expect Policy { ..input.policy, catalog: bank_policy().catalog } == bank_policy()
+  expect input.policy.catalog.item("pin") == Item {
+    kind: :destination(5),
+    prompt: "For a new PIN",
+    prompt_ms: 3000,
+    approved_under: ["cards", "more"],
+  }
+
+  expect input.policy.catalog.item("loans").prompt == "For loans"
+  expect total_ms(input.policy.catalog, input.current) == 1_065_000
+}
+
+test "a prompt's length is exact to the millisecond, and a heading may have its own limit" {
+  source = bank_json.replace(`"cards", "seconds": 2`, `"cards", "seconds": 2.347, "max_keys": 3`)
+  expect read_menu(source).policy.catalog.item("cards")
+    == Item { kind: :heading(3), prompt: "For cards", prompt_ms: 2347 }
+}
+
+test "a reserved choice needs a reserved way to it" {
+  expect menu_error(`"name": "pin"}`, `"name": "pin", "reserved": true}`)
+    == `"pin" is reserved, so "cards" has to be too`
+
+  source = bank_json
+    .replace(`"name": "pin"}`, `"name": "pin", "reserved": true}`)
+    .replace(`"cards", "menu"`, `"cards", "reserved": true, "menu"`)
+  expect read_menu(source).policy.reserved_choices == outline(["2 cards", "1 cards/pin"])
+}
+
+test "the current menu has to be usable, but may be over a limit" {
+  expect menu_error(`"name": "balance"}`, `"name": "pin"}`) == `"pin" is in the menu more than once`
+  expect menu_error(`"key": "3"`, `"key": "0"`)
+    == `"balance" is on a key that's reserved in every menu`
+  expect menu_error(`"max_keys": 4`, `"max_keys": 2`) == "accepted"
+}
+
+test "names and approvals have to make sense" {
+  expect menu_error(`{"name": "more"`, `{"name": "pin"`) == `"pin" is defined twice`
+  expect menu_error(`["more"]`, `["pin"]`)
+    == `"loans" is approved under "pin", which isn't a heading`
+  expect menu_error(`2, "approved_under": ["cards"]`, `2, "approved_under": ["more"]`)
+    == `"more" is approved under itself`
+  expect menu_error(`agent"}`, `agent"}, {"key": "0", "prompt": "To repeat"}`)
+    == "the key 0 is reserved twice"
+}
+
+test "a value that's out of range is refused, with its place" {
+  expect menu_error(`"max_keys": 4`, `"max_keys": 13`) == `"max_keys": must be 1 to 12`
+  expect menu_error(`"max_depth": 2`, `"max_depth": 0`) == `"max_depth": must be at least 1`
+  expect menu_error(`"seconds": 4`, `"seconds": 0`)
+    == `"destinations[0].seconds": must be more than 0`
+  expect menu_error(`"key": "3"`, `"key": "33"`) == `"menu[2].key": must be one of 0 to 9, * and #`
+  expect menu_error("For a new PIN", each(`a\nb`, " ", `\u001b[2J`))
+    == `"destinations[1].prompt": must be one line, and not blank`
+  expect menu_error(`"name": "pin"}`, `"name": "pin", "reserve": true}`).contains("reserve")
+}
+
+test "a destination's rows add up, and one with no row has no calls" {
+  catalog = with_calls("month,calls,destination\r\nMay,2,pin\r\nJune,3,pin\r\n").policy.catalog
+  expect catalog.item("pin").calls() == 5 and catalog.item("lost").calls() == 0
+}
+
+test "calls that can't be counted are refused" {
+  expect calls_error("destination,calls\ngifts,1\n") == `"gifts" isn't a destination`
+  expect calls_error("destination,calls\ncards,1\n") == `"cards" isn't a destination`
+  expect calls_error("destination,calls\npin,0\n") == "there are no calls"
+  expect calls_error("destination,calls\npin,-1\n")
+    == "calls: must be at least 0, and not too large, on line 2"
+  expect calls_error("destination,calls\npin,9000000000000000\n") == too_large().message
+}
+
+test "a damaged file is read or refused, without a panic" (position: u16, new_byte: u8) {
+  var menu_bytes = copy bank_json.bytes, calls_bytes = copy bank_csv.bytes
+  menu_bytes[Int(position) % menu_bytes.size] = new_byte
+  calls_bytes[Int(position) % calls_bytes.size] = new_byte
+  _ = read_menu(menu_bytes) catch _ { read_menu(bank_json) }
+
+  var input = read_menu(bank_json)
+  input.add_calls(calls_bytes) catch _ {}
+}
