@@ -1,0 +1,3 @@
+module shortermenus
+
+go 1.22
