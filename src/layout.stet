@@ -1,0 +1,229 @@
+// Which menu each destination and heading is in. This is what the search changes.
+//
+// A layout doesn't store the order within a menu, since the best one is known: most calls for each
+// second of prompt first (Smith's rule). Its score assumes that order, and is kept up to date as
+// things move.
+import ./menu { Choice, Key, keypad }
+import ./policy { Policy }
+
+// A position in `nodes`. The ids follow the current menu's order, so ties keep that order.
+pub type Id = Size
+pub const main_menu: Id = 0
+
+pub data Node {
+  name: Text = "",
+  prompt_ms: Int = 0,
+  calls: Int = 0,     // For a heading, these are the calls to all that's under it.
+  room: Int? = none,  // How many choices its menu may have. A destination has no menu.
+  approved: List<Id> = [],
+  reserved_key: Key? = none,
+  home: Id? = none,    // Its parent in the current menu.
+  parent: Id? = none,  // A heading that isn't in use has none.
+  children: List<Id> = [],
+}
+
+// Lower is better, and an earlier field outweighs a later one.
+pub data Score {
+  breaches: Int = 0,  // Choices that their menus have no room for, and empty reserved headings.
+  time_ms: Int = 0,
+  moved: Int = 0,  // This keeps things where callers know them, unless a move saves time.
+}
+
+Score is Ordered
+
+pub type Layout {
+  pub readonly nodes: List<Node>,
+  pub readonly score: Score = Score {},
+  max_depth: Size,
+  journal: List<(Id, Id?)> = [],  // The moves since `keep`, each with the parent that it left.
+}
+
+// Returns the current menu's layout, but with each choice that's too deep or under the wrong
+// heading promoted until it isn't. Returns none if that would move a reserved choice.
+pub fn Layout.of_current(policy: Policy, current: [Choice]) -> Layout? {
+  var layout = Layout { nodes: unplaced_nodes(policy, current), max_depth: policy.max_depth }
+  for node in layout.nodes {
+    layout.score.breaches += node.breaches()
+    layout.score.moved += node.moved()
+  }
+
+  for id in 1..=current.size {
+    var menu = layout.nodes[id].home else panic("the current menu's ids come first")
+    while not layout.fits(id, menu) {
+      if layout.nodes[id].reserved_key is not none { return none }
+      menu = layout.nodes[menu].parent else panic("anything fits in the main menu")
+    }
+
+    layout.move(id, menu)
+  }
+
+  for id in reverse 1..layout.nodes.size { layout.close_if_empty(id) }
+  layout.keep()
+  layout
+}
+
+fn unplaced_nodes(policy: Policy, current: [Choice]) -> List<Node> {
+  var ids = Map<Text, Id>()
+  for name in current.map(choice => "{choice.name}") + policy.catalog.items.keys() {
+    if not ids.has(name) { ids[name] = ids.size + 1 }
+  }
+
+  var nodes: List<Node> = [Node { room: room_under(policy, []) }]
+  for name, _ in ids {
+    item = policy.catalog.item(name)
+    nodes.push(Node {
+      name,
+      prompt_ms: item.prompt_ms,
+      calls: item.calls(),
+      room: if item.kind is :heading(_) { room_under(policy, [name]) } else { none },
+      approved: item.approved_under.map(heading => id_of(ids, heading)),
+    })
+  }
+
+  for choice in current {
+    edit node = nodes[id_of(ids, choice.name)]
+    node.home = if choice.under.last() is some(heading) { id_of(ids, heading) } else { main_menu }
+    if policy.reserved_choices.has(choice) { node.reserved_key = choice.key }
+  }
+
+  nodes
+}
+
+fn id_of(ids: Map<Text, Id>, name: Str) -> Id { ids.get(name) else panic("every name has an id") }
+
+fn room_under(policy: Policy, under: [Text]) -> Int {
+  max(policy.key_limit(under) - policy.reserved_keys.size, 0)
+}
+
+pub fn Node.is_overfull(self) -> Bool { @room is some(room) and @children.size > room }
+
+pub fn Node.is_movable(self) -> Bool { @parent is not none and @reserved_key is none }
+
+// Returns true if `self` belongs earlier in a menu than `other`.
+pub fn Node.is_ahead_of(self, other: Node) -> Bool {
+  @calls * other.prompt_ms > other.calls * @prompt_ms
+}
+
+fn Node.breaches(self) -> Int {
+  room = @room else return 0
+  if @children.is_empty() and @reserved_key is not none { 1 } else { max(@children.size - room, 0) }
+}
+
+fn Node.moved(self) -> Int {
+  if @parent == @home { 0 } else { 1 }
+}
+
+pub fn Layout.is_open(self, menu: Id) -> Bool {
+  menu == main_menu or @nodes[menu].parent is not none
+}
+
+// Returns true if the approvals and the limit on depth let `id`, with all that's under it, go in an
+// open menu. Whether that menu has room is left to the score.
+pub fn Layout.fits(self, id: Id, menu: Id) -> Bool { @fits_at(id, menu, 1) }
+
+// `levels` is 1 for the choice that moves, 2 for its children, and so on.
+fn Layout.fits_at(self, id: Id, menu: Id, levels: Int) -> Bool {
+  var heading = menu, depth = levels
+  while @nodes[heading].parent is some(above) {
+    if heading == id or not @nodes[id].approved.has(heading) { return false }
+    heading = above
+    depth += 1
+  }
+
+  depth <= @max_depth and @nodes[id].children.all(child => @fits_at(child, menu, levels + 1))
+}
+
+// Moves `id`, with all that's under it, to a menu where it fits.
+pub fn Layout.move(edit self, id: Id, menu: Id?) {
+  @journal.push((id, @nodes[id].parent))
+  @set_parent(id, menu)
+}
+
+// Takes a heading out of use if it has nothing under it, and then does the same for its parent.
+pub fn Layout.close_if_empty(edit self, id: Id) {
+  node = @nodes[id]
+  if node.room is none or not node.children.is_empty() or not node.is_movable() { return }
+  parent = node.parent else return
+  @move(id, none)
+  @close_if_empty(parent)
+}
+
+pub fn Layout.keep(edit self) { @journal.clear() }
+
+// Takes back every move since `keep`.
+pub fn Layout.undo(edit self) {
+  while @journal.pop() is some((id, parent)) { @set_parent(id, parent) }
+}
+
+fn Layout.set_parent(edit self, id: Id, menu: Id?) {
+  @score.moved -= @nodes[id].moved()
+  if @nodes[id].parent is some(left) {
+    @score.time_ms -= @time_added_by(id)
+    @score.breaches -= @nodes[left].breaches()
+    @nodes[left].children.retain(child => child != id)
+    @score.breaches += @nodes[left].breaches()
+    @add_calls(left, -@nodes[id].calls)
+  }
+
+  @nodes[id].parent = menu
+  if menu is some(joined) {
+    @score.breaches -= @nodes[joined].breaches()
+    @nodes[joined].children.push(id)
+    @score.breaches += @nodes[joined].breaches()
+    @score.time_ms += @time_added_by(id)
+    @add_calls(joined, @nodes[id].calls)
+  }
+
+  @score.moved += @nodes[id].moved()
+}
+
+// Adds calls to a heading and to those above it.
+fn Layout.add_calls(edit self, menu: Id, calls: Int) {
+  var heading = menu
+  while @nodes[heading].parent is some(above) {
+    @score.time_ms -= @time_added_by(heading)
+    @nodes[heading].calls += calls
+    @score.time_ms += @time_added_by(heading)
+    heading = above
+  }
+}
+
+// Returns the listening time that a choice adds to its own menu. Of each two choices, the callers
+// of the later one hear the earlier one, and the best order makes that the cheaper way round. A
+// choice that's paired with itself gives the time that its own callers spend on it.
+fn Layout.time_added_by(self, id: Id) -> Int {
+  node = @nodes[id]
+  menu = node.parent else panic("the choice is in a menu")
+  @nodes[menu].children.sum(other => {
+    min(node.calls * @nodes[other].prompt_ms, @nodes[other].calls * node.prompt_ms)
+  })
+}
+
+// Puts each menu in its best order, and gives out the keys.
+pub fn Layout.outline(self, policy: Policy) -> List<Choice> {
+  require @score.breaches == 0
+
+  var outline = List<Choice>()
+  @add_menu(policy, main_menu, [], edit outline)
+  outline
+}
+
+fn Layout.add_menu(self, policy: Policy, menu: Id, under: [Text], edit outline: List<Choice>) {
+  var order = @nodes[menu].children.sorted()
+  order.sort_with((a, b) => @nodes[a].is_ahead_of(@nodes[b]))
+
+  var free_keys = keypad.reversed()
+  free_keys.retain(key => {
+    not policy.reserved_keys.any(reserved => reserved.key == key)
+      and not order.any(id => @nodes[id].reserved_key == key)
+  })
+
+  for id in order {
+    node = @nodes[id]
+    key = node.reserved_key
+      else free_keys.pop()
+      else panic("a menu within its limit has keys enough")
+    outline.push(Choice { name: node.name, key, under: copy under })
+    @add_menu(policy, id, under + [node.name], edit outline)
+  }
+}
