@@ -41,10 +41,33 @@ pub fn Choice.is_on_the_way_to(self, goal: Choice) -> Bool {
   @under.size <= goal.under.size and goal.under[..@under.size] == @under
 }
 
-// Returns how long a caller listens to reach `menu[at]`. In each menu on the way, they hear every
-// prompt up to the end of the one that they want, and then press its key.
+// How long a caller listens to reach `menu[at]`. In each menu on the way, they hear every prompt up
+// to the end of the one that they want, and then press its key.
+pub spec fn exact_wait(catalog: Catalog, menu: [Choice], at: Int) -> Int {
+  goal = menu.get(at) else return 0
+  menu[..at + 1].sum(choice => {
+    if choice.under.is_prefix_of(goal.under) {
+      catalog.items.get(choice.name)?.prompt_ms else 0
+    } else {
+      0
+    }
+  })
+}
+
+spec fn calls_to(catalog: Catalog, menu: [Choice], at: Int) -> Int {
+  choice = menu.get(at) else return 0
+  item = catalog.items.get(choice.name) else return 0
+  if item.kind is :destination(calls) { calls } else { 0 }
+}
+
+// The time that all the supplied calls spend listening.
+pub spec fn exact_total(catalog: Catalog, menu: [Choice]) -> Int {
+  range_list(0, menu.size).sum(at => calls_to(catalog, menu, at) * exact_wait(catalog, menu, at))
+}
+
 pub fn wait_ms(catalog: Catalog, menu: [Choice], at: Size) -> Int {
   require at < menu.size
+  claim result == exact_wait(catalog, menu, at)
 
   var wait = 0
   for choice in menu[..at + 1] {
@@ -54,8 +77,9 @@ pub fn wait_ms(catalog: Catalog, menu: [Choice], at: Size) -> Int {
   wait
 }
 
-// Returns the time that all the supplied calls spend listening.
 pub fn total_ms(catalog: Catalog, menu: [Choice]) -> Int {
+  claim result == exact_total(catalog, menu)
+
   var total = 0
   for at, choice in menu {
     total += catalog.item(choice.name).calls() * wait_ms(catalog, menu, at)

@@ -1,0 +1,95 @@
+// The menu that will be printed. Nothing is proved about the search, so its proposal is checked
+// here, and the claims say that no Plan can skip that check.
+import ./input { Input }
+import ./menu { Catalog, Choice, exact_total, exact_wait, total_ms, wait_ms }
+import ./policy { Breach, Policy, find_breach, keeps_rules }
+
+pub type Plan {
+  pub readonly policy: Policy,
+  pub readonly current: List<Choice>,
+  pub readonly menu: List<Choice>,
+}
+  claim keeps_rules(@policy, @menu)
+  claim exact_total(@policy.catalog, @menu) <= exact_total(@policy.catalog, @current)
+
+// The current menu breaks a rule, and nothing was found to replace it.
+pub data NoMenu { breach: Breach }
+
+pub fn Plan.choose(input: Input, proposal: List<Choice>?) -> Plan {
+  claim if succeeds {
+    identical(result.policy, input.policy) and result.current == input.current
+  }
+
+  // A menu that keeps the rules is never refused, and callers only have to relearn it for a saving.
+  claim if keeps_rules(input.policy, input.current) {
+    succeeds
+      and (result.menu == input.current
+        or exact_total(input.policy.catalog, result.menu)
+          < exact_total(input.policy.catalog, input.current))
+  }
+
+  // A saving is never passed over.
+  claim if proposal is some(menu)
+      and exact_total(input.policy.catalog, menu)
+        < exact_total(input.policy.catalog, input.current) {
+    succeeds and result.menu == menu
+  }
+
+  Input { policy, current } = input
+  current_breach = find_breach(policy, current)
+  if proposal is some(menu) {
+    if find_breach(policy, menu) is some(breach) {
+      panic("the search broke a rule: {breach.message()}")
+    }
+
+    saved_ms = total_ms(policy.catalog, current) - total_ms(policy.catalog, menu)
+    if saved_ms > 0 or (saved_ms == 0 and current_breach is not none) {
+      return Plan { policy, current, menu }
+    }
+  }
+
+  if current_breach is some(breach) { fail NoMenu { breach } }
+  Plan { policy, current, menu: current }
+}
+
+// A destination that takes longer to reach than it does today.
+pub data Delay { name: Text, current_ms: Int, new_ms: Int }
+
+spec fn exact_wait_for(catalog: Catalog, menu: [Choice], name: Text) -> Int {
+  at = menu.find_where(choice => choice.name == name) else return 0
+  exact_wait(catalog, menu, at)
+}
+
+fn wait_ms_for(catalog: Catalog, menu: [Choice], name: Text) -> Int {
+  claim result == exact_wait_for(catalog, menu, name)
+
+  at = menu.find_where(choice => choice.name == name) else panic("a menu has every destination")
+  wait_ms(catalog, menu, at)
+}
+
+pub fn Plan.delays(self) -> List<Delay> {
+  // Nobody's wait grows unreported, even at a destination that has no calls.
+  claim every name, item in @policy.catalog.items {
+    if item.kind is :destination(_)
+        and exact_wait_for(@policy.catalog, @menu, name)
+          > exact_wait_for(@policy.catalog, @current, name) {
+      result.any(delay => delay.name == name)
+    }
+  }
+
+  claim every delay in result {
+    delay.current_ms == exact_wait_for(@policy.catalog, @current, delay.name)
+      and delay.new_ms == exact_wait_for(@policy.catalog, @menu, delay.name)
+      and delay.new_ms > delay.current_ms
+  }
+
+  var delays = List<Delay>()
+  for name, item in @policy.catalog.items {
+    if item.kind is :heading(_) { continue }
+    current_ms = wait_ms_for(@policy.catalog, @current, name)
+    new_ms = wait_ms_for(@policy.catalog, @menu, name)
+    if new_ms > current_ms { delays.push(Delay { name, current_ms, new_ms }) }
+  }
+
+  delays
+}

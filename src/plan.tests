@@ -1,0 +1,51 @@
+import sim
+import tasks
+import ./samples { bank_menu, bank_policy, outline }
+
+fn bank() -> Input { Input { policy: bank_policy(), current: bank_menu() } }
+
+fn quicker() -> List<Choice> {
+  outline(["1 balance", "2 cards", "1 cards/lost", "2 cards/pin", "3 loans"])
+}
+
+fn slower() -> List<Choice> { outline(["1 loans", "2 pin", "3 lost", "4 balance"]) }
+
+// The bank's menu on other keys, which takes just as long.
+fn renumbered() -> List<Choice> {
+  outline(["1 loans", "2 cards", "1 cards/pin", "2 cards/lost", "4 balance"])
+}
+
+test "a quicker menu is taken, and its slower destinations are listed" {
+  plan = Plan.choose(bank(), quicker())
+  expect plan.menu == quicker()
+  expect plan.delays() == [
+    Delay { name: "loans", current_ms: 4000, new_ms: 7000 },
+    Delay { name: "pin", current_ms: 9000, new_ms: 11_000 },
+  ]
+}
+
+test "the current menu stays unless the proposal saves time" {
+  roomy = Input { ..bank(), policy: Policy { ..bank_policy(), max_keys: 5 } }
+  plan = Plan.choose(roomy, each(some(slower()), some(renumbered()), none))
+  expect plan.menu == bank_menu() and plan.delays().is_empty()
+}
+
+test "a menu that breaks a rule is replaced by one that's as quick, but never by a slower one" {
+  flat = Input { ..bank(), policy: Policy { ..bank_policy(), max_keys: 5, max_depth: 1 } }
+  expect Plan.choose(flat, each(some(slower()), none)) fails NoMenu { breach: :too_deep("pin") }
+
+  moved = Input {
+    ..bank(),
+    policy: Policy { ..bank_policy(), reserved_choices: outline(["4 balance"]) },
+  }
+
+  expect Plan.choose(moved, renumbered()).menu == renumbered()
+}
+
+test "a proposal that breaks a rule is never taken, however quick it is" {
+  sim.allow_panics(1)
+  expect tasks.isolated(() => Plan.choose(bank(), outline(["1 balance"]))) fails tasks.StopReport {
+    reason: :panic,
+    ..,
+  }
+}
