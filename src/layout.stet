@@ -57,7 +57,7 @@ pub fn Layout.of_current(policy: Policy, current: [Choice]) -> Layout? {
     layout.move(id, menu)
   }
 
-  for id in reverse 1..layout.nodes.size { layout.close_if_empty(id) }
+  layout.close_emptied()
   layout.keep()
   layout
 }
@@ -139,8 +139,16 @@ pub fn Layout.move(edit self, id: Id, menu: Id?) {
   @set_parent(id, menu)
 }
 
+// Closes each heading that the moves since `keep` have left empty.
+pub fn Layout.close_emptied(edit self) {
+  for (id, left) in copy @journal {
+    @close_if_empty(id)
+    if left is some(menu) { @close_if_empty(menu) }
+  }
+}
+
 // Takes a heading out of use if it has nothing under it, and then does the same for its parent.
-pub fn Layout.close_if_empty(edit self, id: Id) {
+fn Layout.close_if_empty(edit self, id: Id) {
   node = @nodes[id]
   if node.room is none or not node.children.is_empty() or not node.is_movable() { return }
   parent = node.parent else return

@@ -53,7 +53,7 @@ test "after any moves, the score is the outline's time, and undo restores it" (
     layout.move(id, menu)
   }
 
-  for id in 1..layout.nodes.size { layout.close_if_empty(id) }
+  layout.close_emptied()
   expect find_breach(policy, layout.outline(policy)) is none
   expect layout.score.time_ms == total_ms(policy.catalog, layout.outline(policy))
 

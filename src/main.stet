@@ -5,11 +5,11 @@ import cli
 import io
 import system
 import ./input { BadInput, Input }
-import ./layout { Layout }
 import ./menu { Catalog, Choice }
 import ./old_module
 import ./plan { Plan }
 import ./report { Totals }
+import ./search
 
 // Regroups a telephone menu to cut the time that callers spend listening.
 data Options {
@@ -43,11 +43,6 @@ fn read_input(options: Options) -> Input {
   given
 }
 
-fn propose(given: Input) -> List<Choice>? {
-  start = try Layout.of_current(given.policy, given.current)
-  if start.score.breaches == 0 { start.outline(given.policy) } else { none }
-}
-
 // The report has the Go module's totals, which are the ones that the bank already goes by. The
 // promise that they never rise is about our own count, so the two have to agree.
 fn agreed_total_ms(catalog: Catalog, choices: [Choice]) -> Int {
@@ -65,7 +60,7 @@ fn agreed_total_ms(catalog: Catalog, choices: [Choice]) -> Int {
 
 fn run(options: Options) {
   given = read_input(options)
-  chosen = Plan.choose(given, propose(given)) catch e {
+  chosen = Plan.choose(given, search.propose(given)) catch e {
     message = "{e.breach.message()}, and no menu was found that keeps the rules and is as quick"
     fail Failure { problem: :no_menu, message }
   }
