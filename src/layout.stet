@@ -95,7 +95,7 @@ fn room_under(policy: Policy, under: [Text]) -> Int {
   max(policy.key_limit(under) - policy.reserved_keys.size, 0)
 }
 
-pub fn Node.is_overfull(self) -> Bool { @room is some(room) and @children.size > room }
+fn Node.is_overfull(self) -> Bool { @room is some(room) and @children.size > room }
 
 pub fn Node.is_movable(self) -> Bool { @parent is not none and @reserved_key is none }
 
@@ -139,9 +139,10 @@ pub fn Layout.move(edit self, id: Id, menu: Id?) {
   @set_parent(id, menu)
 }
 
-// Closes each heading that the moves since `keep` have left empty.
-pub fn Layout.close_emptied(edit self) {
-  for (id, left) in copy @journal {
+// Closes each heading that the moves since a mark have left empty.
+pub fn Layout.close_emptied(edit self, mark: Size = 0) {
+  for at in mark..@journal.size {
+    (id, left) = @journal[at]
     @close_if_empty(id)
     if left is some(menu) { @close_if_empty(menu) }
   }
@@ -158,9 +159,21 @@ fn Layout.close_if_empty(edit self, id: Id) {
 
 pub fn Layout.keep(edit self) { @journal.clear() }
 
-// Takes back every move since `keep`.
-pub fn Layout.undo(edit self) {
-  while @journal.pop() is some((id, parent)) { @set_parent(id, parent) }
+// Marks this point among the moves. The mark 0 is the last `keep`.
+pub fn Layout.mark(self) -> Size { @journal.size }
+
+// Takes back every move since a mark.
+pub fn Layout.undo(edit self, mark: Size = 0) {
+  while @journal.size > mark and @journal.pop() is some((id, parent)) { @set_parent(id, parent) }
+}
+
+// Returns a menu that has gained a choice since a mark, and has too many.
+pub fn Layout.overfilled_since(self, mark: Size) -> Id? {
+  for (id, _) in @journal[mark..] {
+    if @nodes[id].parent is some(menu) and @nodes[menu].is_overfull() { return menu }
+  }
+
+  none
 }
 
 fn Layout.set_parent(edit self, id: Id, menu: Id?) {

@@ -1,13 +1,61 @@
-// Looks for the menu with the least listening time.
+// Looks for the menu with the least listening time, by simulated annealing. It always draws the
+// same random numbers, so the same input gives the same menu.
+import random { Rng }
 import ./input { Input }
-import ./layout { Id, Layout, main_menu }
+import ./layout { Id, Layout, Score, main_menu }
 import ./menu { Choice }
+import ./regroup
 
-// Returns the best menu that was found, or none if none of them kept the rules.
-pub fn propose(input: Input) -> List<Choice>? {
+// These were tuned on menus of 30 to 125 destinations, where longer rounds gained very little.
+const rounds = 8
+const full_effort = 2000
+const cooling_ratio = 0.001  // A round's last temperature, as a part of its first.
+
+// Returns the best menu that was found, or none if none of them kept the rules. In each round,
+// `effort` changes are tried for each destination and heading.
+pub fn propose(input: Input, effort: Size = full_effort) -> List<Choice>? {
   var layout = try Layout.of_current(input.policy, input.current)
+  var rng = random.new(1)
+  steps = effort * layout.nodes.size
+  descend(edit layout)
+  for _ in 0..rounds {
+    anneal(edit layout, steps, F64(layout.score.time_ms) / F64(layout.nodes.size), edit rng)
+    descend(edit layout)
+  }
+
+  // Even the end of a round is too hot to notice the rarest destinations, or a move that saves
+  // nothing. A cold one settles those.
+  anneal(edit layout, steps, 0.0, edit rng)
   descend(edit layout)
   if layout.score.breaches == 0 { layout.outline(input.policy) } else { none }
+}
+
+// Wanders from layout to layout as it cools, and then goes back to the best one that it met.
+fn anneal(edit layout: Layout, steps: Int, first_temperature: F64, edit rng: Rng) {
+  cooling = cooling_ratio.pow(1.0 / F64(steps))
+  var best = layout.score, temperature = first_temperature
+  for _ in 0..steps {
+    before = layout.score
+    mark = layout.mark()
+    regroup.change(edit layout, edit rng)
+    if layout.score < best {
+      best = layout.score
+      layout.keep()
+    } else if not is_accepted(before, layout.score, temperature, edit rng) {
+      layout.undo(mark)
+    }
+
+    temperature *= cooling
+  }
+
+  layout.undo()
+}
+
+// A change may cost some time, and the more so the hotter it is. It may never add a breach.
+fn is_accepted(before: Score, after: Score, temperature: F64, edit rng: Rng) -> Bool {
+  if after <= before { return true }
+  if after.breaches > before.breaches or temperature == 0.0 { return false }
+  rng.chance((F64(before.time_ms - after.time_ms) / temperature).exp())
 }
 
 // Moves one choice at a time to another menu, for as long as that improves the score.

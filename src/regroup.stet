@@ -1,0 +1,75 @@
+// Random changes to a layout, for the search to try. Each keeps the approvals, the limit on depth
+// and the reserved keys, but may leave a menu with too many choices.
+import random { Rng }
+import ./layout { Id, Layout, main_menu }
+
+// How many choices one change may push out of menus that it has filled.
+const max_evictions = 6
+
+// How many menus are drawn for a choice before it's left under the heading that's being emptied.
+const scatter_attempts = 4
+
+type Neighbors = all | rarer
+
+// Makes one random change, or none if the one that was drawn isn't allowed.
+pub fn change(edit layout: Layout, edit rng: Rng) {
+  id = rng.between(1, layout.nodes.size - 1)
+  if not layout.nodes[id].is_movable() { return }
+
+  mark = layout.mark()
+  match rng.below(8) {
+    0 => scatter(edit layout, id, edit rng)
+    1 => gather(edit layout, id, :all, edit rng)
+    2 => gather(edit layout, id, :rarer, edit rng)
+    else => { _ = relocate(edit layout, id, edit rng) }
+  }
+
+  layout.close_emptied(mark)
+  for _ in 0..max_evictions {
+    crowded = layout.overfilled_since(mark) else return
+    evicted = rng.choice(layout.nodes[crowded].children) else panic("an overfull menu has a choice")
+    if layout.nodes[evicted].is_movable() { _ = relocate(edit layout, evicted, edit rng) }
+    layout.close_emptied(mark)
+  }
+}
+
+// Moves a choice to the main menu or under one of its approved headings, and opens that heading
+// first if it isn't in use. Returns the menu, or none if the choice didn't move.
+fn relocate(edit layout: Layout, id: Id, edit rng: Rng) -> Id? {
+  approved = layout.nodes[id].approved
+  drawn = rng.below(approved.size + 1)
+  menu: Id = if drawn == approved.size { main_menu } else { approved[drawn] }
+  if layout.nodes[id].parent == menu { return none }
+  if not layout.is_open(menu) { _ = try relocate(edit layout, menu, edit rng) }
+  if move_if_fits(edit layout, id, menu) { menu } else { none }
+}
+
+// Moves a choice, and those of its neighbors that can go to the same menu. A heading seldom pays
+// for its own prompt until it has several choices.
+fn gather(edit layout: Layout, id: Id, neighbors: Neighbors, edit rng: Rng) {
+  source = layout.nodes[id].parent else panic("a movable choice is in a menu")
+  followers = layout.nodes[source].children.filter(other => {
+    other != id and (neighbors is :all or not layout.nodes[other].is_ahead_of(layout.nodes[id]))
+  })
+
+  menu = relocate(edit layout, id, edit rng) else return
+  for follower in followers {
+    if layout.nodes[follower].is_movable() { _ = move_if_fits(edit layout, follower, menu) }
+  }
+}
+
+// Sends a heading's choices to other menus, each to its own.
+fn scatter(edit layout: Layout, id: Id, edit rng: Rng) {
+  for child in copy layout.nodes[id].children {
+    if not layout.nodes[child].is_movable() { continue }
+    for _ in 0..scatter_attempts {
+      if relocate(edit layout, child, edit rng) is not none { break }
+    }
+  }
+}
+
+fn move_if_fits(edit layout: Layout, id: Id, menu: Id) -> Bool {
+  fits = layout.fits(id, menu)
+  if fits { layout.move(id, menu) }
+  fits
+}
