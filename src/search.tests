@@ -1,5 +1,7 @@
-import ./menu { Catalog, Item }
-import ./policy { Policy }
+import ./menu { Catalog, Item, total_ms }
+import ./model { least_total_ms, random_bank }
+import ./old_module
+import ./policy { Policy, find_breach }
 import ./samples { bank_menu, bank_policy, destination, heading, outline }
 
 // The bank, where a forgotten PIN has become the commonest reason to call.
@@ -53,4 +55,34 @@ test "destinations with no calls stay where they are" {
 test "a menu that's over its limit is brought within it, with the fewest moves" {
   menu = try propose(flat_input(3, 0))
   expect menu.count(choice => choice.under.is_empty()) == 3 and menu.size == 5
+}
+
+// The search doesn't promise the best menu, so these banks are fixed and not generated.
+test "on small banks, it finds the best menu that there is, or rightly finds none" {
+  set_time_limit(120s)
+  var possible = 0
+  for seed in 0..100 {
+    bank = random_bank(u64(seed))
+    found = propose(bank).map(menu => total_ms(bank.policy.catalog, menu))
+    expect (seed, found) == (seed, least_total_ms(bank.policy))
+    if found is not none { possible += 1 }
+  }
+
+  expect 50 < possible < 100
+}
+
+test "a proposal keeps the rules, and the Go module agrees on its time" (seed: u64) {
+  bank = random_bank(seed)
+  menu = propose(bank, effort: 20) else return
+  expect find_breach(bank.policy, menu) is none
+  expect total_ms(bank.policy.catalog, menu) == old_module.total_ms(bank.policy.catalog, menu)
+}
+
+test "a menu that keeps the rules ends up at least as quick as the old sort made it" (seed: u64) {
+  bank = random_bank(seed)
+  if find_breach(bank.policy, bank.current) is not none { return }
+
+  menu = try propose(bank, effort: 20)
+  expect total_ms(bank.policy.catalog, menu)
+    <= old_module.sorted_total_ms(bank.policy.catalog, bank.current)
 }

@@ -1,0 +1,159 @@
+// Random small banks, and a slow model of them. The model is written from SPEC.md's words, and
+// calls none of the program's logic.
+import random { Rng }
+import ./input { Input }
+import ./menu { Catalog, Choice, Item }
+import ./policy { Policy, ReservedKey }
+
+const headings: List<Text> = ["h1", "h2", "h3"]
+const destinations: List<Text> = ["a", "b", "c", "d", "e"]
+
+// Its current menu is usable, but often breaks a limit or an approval.
+pub fn random_bank(seed: u64) -> Input {
+  var rng = random.new(seed), items = Map<Text, Item>()
+  for name in headings + destinations {
+    calls = rng.choice([0, 1, 1, 5, 30, 31, 400]) else panic("there are counts")
+    items[name] = Item {
+      kind: if headings.has(name) {
+        :heading(if rng.chance(0.2) { rng.between(1, 5) } else { none })
+      } else {
+        :destination(calls)
+      },
+      prompt: "For {name}",
+      prompt_ms: 500 * rng.between(1, 12),
+      approved_under: headings.filter(heading => heading != name and rng.chance(0.75)),
+    }
+  }
+
+  var policy = Policy {
+    catalog: Catalog { items },
+    max_keys: rng.between(2, 6),
+    max_depth: rng.between(2, 4),
+  }
+
+  if rng.chance(0.3) {
+    policy.reserved_keys.push(ReservedKey { key: "2", prompt: "To repeat" })
+  }
+
+  // A heading's parent is an earlier one, so there's no loop.
+  var parents = Map<Text, Text>()
+  for at, name in headings + destinations {
+    parents[name] =
+      rng.choice(["", ""] + headings.first_items(at)) else panic("there's a main menu")
+  }
+
+  var current = List<Choice>()
+  add_menu(parents, [], true, edit current, edit policy.reserved_choices, edit rng)
+  Input { policy, current }
+}
+
+fn add_menu(
+  parents: Map<Text, Text>,
+  under: [Text],
+  may_reserve: Bool,
+  edit menu: List<Choice>,
+  edit reserved: List<Choice>,
+  edit rng: Rng,
+) {
+  var keys: List<Text> = ["1", "3", "4", "5", "6", "7", "8", "9"]
+  rng.shuffle(edit keys)
+  for at, name in offered(parents, under.last() else "") {
+    choice = Choice { name, key: keys[at], under: copy under }
+    is_reserved = may_reserve and rng.chance(0.15)
+    if is_reserved { reserved.push(choice) }
+    menu.push(choice)
+    add_menu(parents, under + [name], is_reserved, edit menu, edit reserved, edit rng)
+  }
+}
+
+// `parents` gives each name's heading, or "" for the main menu. A heading is only offered if
+// there's a destination somewhere under it.
+fn offered(parents: Map<Text, Text>, heading: Str) -> List<Text> {
+  parents.filter_map((name, parent) => {
+    is_offered =
+      parent == heading and (destinations.has(name) or not offered(parents, name).is_empty())
+    if is_offered { "{name}" } else { none }
+  })
+}
+
+// Tries every heading for every name, and every order for every menu.
+pub fn least_total_ms(policy: Policy) -> Int? {
+  var totals = List<Int>()
+  try_parents(policy, Map(), edit totals)
+  totals.min()
+}
+
+fn try_parents(policy: Policy, parents: Map<Text, Text>, edit totals: List<Int>) {
+  name = (headings + destinations).get(parents.size) else {
+    if is_allowed(policy, parents) { totals.push(least_menu_ms(policy, parents, "")) }
+    return
+  }
+
+  for parent in [""] + policy.catalog.items[name].approved_under {
+    var extended = copy parents
+    extended[name] = parent
+    try_parents(policy, extended, edit totals)
+  }
+}
+
+// Returns the headings above a name, outermost first, or none if they form a loop.
+fn route(parents: Map<Text, Text>, name: Str) -> List<Text>? {
+  var above = List<Text>(), next = copy parents[name]
+  while next != "" {
+    if above.has(next) { return none }
+    above.insert(0, next)
+    next = parents[next]
+  }
+
+  above
+}
+
+fn is_allowed(policy: Policy, parents: Map<Text, Text>) -> Bool {
+  if not headings.all(name => route(parents, name) is not none) { return false }
+  for heading in [""] + headings {
+    names = offered(parents, heading)
+    limit = if policy.catalog.items.get(heading)?.kind is some(:heading(some(own))) {
+      own
+    } else {
+      policy.max_keys
+    }
+
+    if not names.is_empty() and names.size + policy.reserved_keys.size > limit { return false }
+    for name in names {
+      above = route(parents, name) else return false
+      if above.size + 1 > policy.max_depth { return false }
+      if not above.all(outer => policy.catalog.items[name].approved_under.has(outer)) {
+        return false
+      }
+    }
+  }
+
+  policy.reserved_choices.all(reserved => {
+    route(parents, reserved.name) == reserved.under
+      and offered(parents, parents[reserved.name]).has(reserved.name)
+  })
+}
+
+fn callers(policy: Policy, parents: Map<Text, Text>, name: Str) -> Int {
+  match policy.catalog.items[name].kind {
+    :destination(calls) => calls
+    :heading(_) => offered(parents, name).sum(inner => callers(policy, parents, inner))
+  }
+}
+
+fn least_menu_ms(policy: Policy, parents: Map<Text, Text>, heading: Str) -> Int {
+  names = offered(parents, heading)
+  prompts =
+    names.map(name => (Int(policy.catalog.items[name].prompt_ms), callers(policy, parents, name)))
+  least_order_ms(prompts) + names.sum(name => least_menu_ms(policy, parents, name))
+}
+
+// Each prompt has its length and its callers. All the callers hear whichever comes first.
+fn least_order_ms(prompts: [(Int, Int)]) -> Int {
+  listeners = prompts.sum(prompt => prompt.1)
+  totals = List.filled_by(prompts.size, first => {
+    prompts[first].0 * listeners + least_order_ms(prompts[..first] + prompts[first + 1..])
+  })
+
+  totals.min() else 0
+}
