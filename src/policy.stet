@@ -86,6 +86,31 @@ pub spec fn keeps_rules(policy: Policy, menu: [Choice]) -> Bool {
     }
 }
 
+// Nobody is cut off. Each heading above a choice is itself offered, in the menu just above, so
+// there are keys to press all the way there.
+pub proof fn keys_lead_to(policy: Policy, menu: [Choice], at: Int, level: Int) {
+  require keeps_rules(policy, menu), 0 <= at < menu.size, 0 <= level < menu[at].under.size
+  claim any heading in menu {
+    policy.catalog.is_heading(heading.name)
+      and heading.name == menu[at].under[level]
+      and heading.under == menu[at].under[..level]
+  }
+
+  decreases at
+
+  if at > 0 and level < menu[at - 1].under.size { keys_lead_to(policy, menu, at - 1, level) }
+}
+
+// Nobody who presses a reserved choice's key in its menu ends up somewhere else.
+pub proof fn reserved_key_leads_nowhere_else(policy: Policy, menu: [Choice], reserved: Choice) {
+  require keeps_rules(policy, menu), policy.reserved_choices.has(reserved)
+  claim every choice in menu {
+    if choice.under == reserved.under and choice.key == reserved.key {
+      choice.name == reserved.name
+    }
+  }
+}
+
 // Returns the most keys that the menu under these headings may have.
 pub fn Policy.key_limit(self, under: [Text]) -> KeyLimit {
   heading = under.last() else return @max_keys

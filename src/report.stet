@@ -1,12 +1,15 @@
 // Writes the menu script, the two average waits and the destinations that take longer to reach.
 import unicode
-import ./menu { Choice }
+import ./menu { Choice, exact_total }
 import ./plan { Plan }
 
 // The time that all the supplied calls spend listening.
 pub data Totals { current_ms: Int, new_ms: Int }
 
 pub fn write(plan: Plan, totals: Totals) -> Text {
+  proved require totals.current_ms == exact_total(plan.policy.catalog, plan.current)
+  proved require totals.new_ms == exact_total(plan.policy.catalog, plan.menu)
+
   [script(plan), averages(plan, totals), delays(plan)].join("\n")
 }
 
