@@ -43,7 +43,7 @@ test "a menu that can't be bettered is printed as it is" {
 test "rules that no menu can keep give exit code 1" {
   expect run_on(bank_json.replace(`"max_keys": 4`, `"max_keys": 2`), bank_csv) == 1
   expect_refusal(
-    `the menu with "loans" has too many keys, and no menu was found that keeps the rules and is as quick`
+    `"loans" is in a menu with too many keys, and no menu was found that keeps the rules and is as quick`
   )
 }
 

@@ -219,6 +219,6 @@ pub fn Breach.message(self) -> Text {
     :left_reserved_key(name) => "\"{name}\" isn't on its reserved key"
     :not_approved(name) => "\"{name}\" is under a heading that isn't approved for it"
     :too_deep(name) => "\"{name}\" is deeper than max_depth"
-    :too_many_keys(name) => "the menu with \"{name}\" has too many keys"
+    :too_many_keys(name) => "\"{name}\" is in a menu with too many keys"
   }
 }
