@@ -19,3 +19,19 @@
 4. A reserved key does what it did before.
 5. Together, the supplied calls never spend longer listening than they did.
 6. The report tells me the true waits, and names every destination that got slower.
+
+## Other rules that a user would notice
+- The same files always give the same menu.
+- A heading is used at most once, and never with nothing under it. One that doesn't help is dropped.
+- Keys are given out in the order 1 to 9, 0, * and #, around the reserved ones. A reserved choice is
+  announced wherever it's best, so its key may be heard out of order.
+- A reserved choice's headings have to be reserved too. What's under a reserved heading may change.
+- The keys that are reserved in every menu aren't destinations, and have no calls or wait.
+- Where a move saves no time, the search prefers to leave a choice under its current heading.
+- The current menu has to offer every destination once, with no clashing keys and no empty heading.
+- Names are matched exactly. A name that's unknown, in either file, is refused, as is an unknown
+  field in the menu file.
+- A destination's rows in the calls file add up. One with no row has no calls, but is still listed if
+  it gets slower.
+- A calls file with no calls is refused, as is one whose total time could overflow 64 bits.
+- Averages are rounded to the nearest millisecond, and halves go up.
