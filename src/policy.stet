@@ -1,4 +1,7 @@
 // The bank's rules for a menu. Each is stated for the prover, and then tested by `find_breach`.
+//
+// The statements call none of the program's code. If they did, a slip there would change the rule
+// along with its test, and the proof would still pass.
 import ./menu { Catalog, Choice, Key, KeyLimit }
 
 // A key that means the same in every menu, such as 0 for an agent. It's announced last.
@@ -36,12 +39,17 @@ pub spec fn offers_each_once(catalog: Catalog, menu: [Choice]) -> Bool {
   }
 }
 
+pub spec fn names_heading(catalog: Catalog, name: Text) -> Bool {
+  catalog.items.get(name)?.kind is some(:heading(_))
+}
+
 // The menu starts in the main menu. A heading is followed by its own first choice, and a
 // destination by a choice of a menu that's already open.
 pub spec fn is_outline(catalog: Catalog, menu: [Choice]) -> Bool {
-  (menu.size == 0 or (menu[0].under.size == 0 and not catalog.is_heading(menu[menu.size - 1].name)))
+  (menu.size == 0
+      or (menu[0].under.size == 0 and not names_heading(catalog, menu[menu.size - 1].name)))
     and every at in 1..menu.size {
-      if catalog.is_heading(menu[at - 1].name) {
+      if names_heading(catalog, menu[at - 1].name) {
         menu[at].under == menu[at - 1].under + [menu[at - 1].name]
       } else {
         menu[at].under.is_prefix_of(menu[at - 1].under)
@@ -71,11 +79,21 @@ pub spec fn is_approved(catalog: Catalog, choice: Choice) -> Bool {
   }
 }
 
+// A menu has the general limit, unless the heading that opens it has its own. The limits of the
+// headings further up don't reach it.
+pub spec fn allowed_keys(policy: Policy, under: [Text]) -> Int {
+  if under.size == 0 { return policy.max_keys }
+  match policy.catalog.items.get(under[under.size - 1])?.kind {
+    some(:heading(some(own_limit))) => own_limit
+    else => policy.max_keys
+  }
+}
+
 // The menu that offers `choice` is within its limits. The reserved keys count toward them.
 pub spec fn is_within_limits(policy: Policy, menu: [Choice], choice: Choice) -> Bool {
   choice.under.size + 1 <= policy.max_depth
     and menu.count(other => other.under == choice.under) + policy.reserved_keys.size
-      <= policy.key_limit(choice.under)
+      <= allowed_keys(policy, choice.under)
 }
 
 pub spec fn keeps_rules(policy: Policy, menu: [Choice]) -> Bool {
@@ -91,7 +109,7 @@ pub spec fn keeps_rules(policy: Policy, menu: [Choice]) -> Bool {
 pub proof fn keys_lead_to(policy: Policy, menu: [Choice], at: Int, level: Int) {
   require keeps_rules(policy, menu), 0 <= at < menu.size, 0 <= level < menu[at].under.size
   claim any heading in menu {
-    policy.catalog.is_heading(heading.name)
+    names_heading(policy.catalog, heading.name)
       and heading.name == menu[at].under[level]
       and heading.under == menu[at].under[..level]
   }
@@ -111,8 +129,26 @@ pub proof fn reserved_key_leads_nowhere_else(policy: Policy, menu: [Choice], res
   }
 }
 
+// Nobody sits through more keys than the bank allows for the heading that they chose.
+pub proof fn heading_keeps_its_limit(policy: Policy, menu: [Choice], heading: Choice, limit: Int) {
+  require keeps_rules(policy, menu), menu.has(heading)
+  require policy.catalog.items.get(heading.name)?.kind is some(:heading(own_limit))
+    and limit == (own_limit else policy.max_keys)
+  claim menu.count(choice => choice.under == heading.under + [heading.name])
+      + policy.reserved_keys.size
+    <= limit
+}
+
+// Nor do they in the main menu, whatever limits the headings have.
+pub proof fn main_menu_keeps_its_limit(policy: Policy, menu: [Choice]) {
+  require keeps_rules(policy, menu), menu.size > 0
+  claim menu.count(choice => choice.under.size == 0) + policy.reserved_keys.size <= policy.max_keys
+}
+
 // Returns the most keys that the menu under these headings may have.
 pub fn Policy.key_limit(self, under: [Text]) -> KeyLimit {
+  claim result == allowed_keys(self, under)
+
   heading = under.last() else return @max_keys
   item = @catalog.items.get(heading) else return @max_keys
   if item.kind is :heading(some(own_limit)) { own_limit } else { @max_keys }

@@ -64,3 +64,20 @@ test "a heading's own limit replaces the general one in its menu" {
   policy.catalog.items["cards"] = Item { kind: :heading(2), prompt: "For cards", prompt_ms: 2000 }
   expect find_breach(policy, bank_menu()) == :too_many_keys("pin")
 }
+
+test "a heading's own limit may be higher too, and reaches neither the menu above nor one below" {
+  var policy = Policy { ..bank_policy(), max_keys: 3, max_depth: 3 }
+  policy.catalog.items["cards"].kind = :heading(4)
+  policy.catalog.items["loans"].approved_under.push("cards")
+  policy.catalog.items["lost"].approved_under.push("more")
+
+  wide = outline(["1 cards", "1 cards/pin", "2 cards/lost", "3 cards/loans", "2 balance"])
+  expect find_breach(policy, wide) is none
+  expect find_breach(policy, bank_menu()) == :too_many_keys("loans")
+
+  nested = outline([
+    "1 cards", "1 cards/more", "1 cards/more/pin", "2 cards/more/lost", "3 cards/more/loans",
+    "2 balance",
+  ])
+  expect find_breach(policy, nested) == :too_many_keys("pin")
+}
