@@ -56,8 +56,65 @@ data ChoiceEntry is Json {
 data CallsRow { destination: Text, calls: Size }
 CallsRow is csv.Csv
 
+// The item has an entry's words, its length and its approvals, with none added or lost.
+spec fn is_as_written(
+  item: Item,
+  name: Text,
+  prompt: Phrase?,
+  seconds: PromptSeconds,
+  approved: [Phrase],
+) -> Bool {
+  (if prompt is some(own) { item.prompt == own } else { item.prompt == "For {name}" })
+    and item.prompt_ms == seconds.units
+    and item.approved_under == approved
+}
+
+spec fn has_destination(catalog: Catalog, entry: DestinationEntry) -> Bool {
+  catalog.items.get(entry.name) is some(item)
+    and item.kind is :destination(_)
+    and is_as_written(item, entry.name, entry.prompt, entry.seconds, entry.approved_under)
+}
+
+spec fn has_heading(catalog: Catalog, entry: HeadingEntry) -> Bool {
+  catalog.items.get(entry.name) is some(item)
+    and item.kind == :heading(entry.max_keys)
+    and is_as_written(item, entry.name, entry.prompt, entry.seconds, entry.approved_under)
+}
+
+// The catalog has each of the file's destinations and headings, and nothing else.
+spec fn has_items_of(catalog: Catalog, file: MenuFile) -> Bool {
+  (every entry in file.destinations { has_destination(catalog, entry) })
+    and (every entry in file.headings { has_heading(catalog, entry) })
+    and every name, _ in catalog.items {
+      file.destinations.any(entry => entry.name == name)
+        or file.headings.any(entry => entry.name == name)
+    }
+}
+
+spec fn has_limits_of(policy: Policy, file: MenuFile) -> Bool {
+  policy.max_keys == file.max_keys
+    and policy.max_depth == file.max_depth
+    and policy.reserved_keys.size == file.reserved_keys.size
+    and every at, entry in file.reserved_keys {
+      policy.reserved_keys[at].key == entry.key and policy.reserved_keys[at].prompt == entry.prompt
+    }
+}
+
+spec fn has_no_calls(catalog: Catalog) -> Bool {
+  every _, item in catalog.items {
+    if item.kind is :destination(calls) { calls == 0 }
+  }
+}
+
 // Every destination starts with no calls. `add_calls` supplies them.
 pub fn read_menu(source: [u8]) -> Input {
+  claim if succeeds {
+    json.decode_strict<MenuFile>(source) returns file
+      and has_items_of(result.policy.catalog, file)
+      and has_limits_of(result.policy, file)
+      and has_no_calls(result.policy.catalog)
+  }
+
   file = json.decode_strict<MenuFile>(source) catch e { fail BadInput { message: "{e}" } }
 
   var policy = Policy {
@@ -75,6 +132,8 @@ pub fn read_menu(source: [u8]) -> Input {
 }
 
 fn read_catalog(file: MenuFile) -> Catalog {
+  claim if succeeds { has_items_of(result, file) and has_no_calls(result) }
+
   var catalog = Catalog { items: Map() }
   for entry in file.destinations {
     item = new_item(:destination(0), entry.name, entry.prompt, entry.seconds, entry.approved_under)
