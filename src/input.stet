@@ -3,7 +3,7 @@ import csv
 import json { Json }
 import unicode
 import ./menu { Catalog, Choice, Item, Key, KeyLimit, Kind }
-import ./policy { Policy, ReservedKey, find_defect }
+import ./policy { Policy, ReservedKey, find_defect, is_usable }
 
 // The rules and the calls, and the menu that's in use today. That menu is usable, but it may break
 // a limit or an approval, since those can be newer than it is.
@@ -106,14 +106,50 @@ spec fn has_no_calls(catalog: Catalog) -> Bool {
   }
 }
 
+// A Choice, for a proof to build.
+spec data Line { name: Text, key: Key, under: List<Text> }
+
+spec fn lines(choices: [Choice]) -> [Line] {
+  choices.map(choice => Line { name: choice.name, key: choice.key, under: choice.under })
+}
+
+// These entries and all that's nested in them, in the order of the file.
+spec fn all_lines(entries: [ChoiceEntry], under: [Text]) -> [Line] {
+  entries.flat_map(entry => {
+    [Line { name: entry.name, key: entry.key, under }] + all_lines(entry.menu, under + [entry.name])
+  })
+}
+
+// Those of them that say `"reserved": true`.
+spec fn reserved_lines(entries: [ChoiceEntry], under: [Text]) -> [Line] {
+  entries.flat_map(entry => {
+    own: [Line] = if entry.reserved {
+      [Line { name: entry.name, key: entry.key, under }]
+    } else {
+      []
+    }
+
+    own + reserved_lines(entry.menu, under + [entry.name])
+  })
+}
+
+// The input has all that the menu file says, and no rule or choice that it doesn't.
+spec fn is_read_from(input: Input, file: MenuFile) -> Bool {
+  has_items_of(input.policy.catalog, file)
+    and has_limits_of(input.policy, file)
+    and lines(input.current) == all_lines(file.menu, [])
+    and lines(input.policy.reserved_choices) == reserved_lines(file.menu, [])
+}
+
 // Every destination starts with no calls. `add_calls` supplies them.
 pub fn read_menu(source: [u8]) -> Input {
   claim if succeeds {
     json.decode_strict<MenuFile>(source) returns file
-      and has_items_of(result.policy.catalog, file)
-      and has_limits_of(result.policy, file)
+      and is_read_from(result, file)
       and has_no_calls(result.policy.catalog)
   }
+
+  claim if succeeds { is_usable(result.policy, result.current) }
 
   file = json.decode_strict<MenuFile>(source) catch e { fail BadInput { message: "{e}" } }
 
@@ -200,6 +236,14 @@ fn add_choices(
   edit outline: List<Choice>,
   edit reserved: List<Choice>,
 ) {
+  claim if succeeds {
+    lines(outline) == lines(old outline) + all_lines(entries, under)
+  }
+
+  claim if succeeds {
+    lines(reserved) == lines(old reserved) + reserved_lines(entries, under)
+  }
+
   for entry in entries {
     // A key can only keep its meaning if the keys that lead to its menu keep theirs.
     if not entry.reserved and entry.menu.first_where(inner => inner.reserved) is some(inner) {
