@@ -257,12 +257,47 @@ fn add_choices(
   }
 }
 
+spec fn calls_in(rows: [CallsRow], name: Text) -> Int {
+  rows.sum(row => if row.destination == name { row.calls } else { 0 })
+}
+
+// Each row is counted once, for the destination that it names. Nothing else about an item changes.
+spec fn has_rows_added(after: Catalog, before: Catalog, rows: [CallsRow]) -> Bool {
+  (every row in rows {
+    before.items.get(row.destination)?.kind is some(:destination(_))
+  })
+    and (every name, _ in after.items { before.items.has(name) })
+    and every name, was in before.items {
+      after.items.get(name) is some(item)
+        and item == Item { ..was, kind: item.kind }
+        and match was.kind {
+          :destination(had) =>
+            item.kind is :destination(calls) and calls == had + calls_in(rows, name)
+          :heading(_) => item.kind == was.kind
+        }
+    }
+}
+
 // Adds the counts in a CSV file. A destination may have any number of rows.
 pub fn Input.add_calls(edit self, source: [u8]) {
+  claim if succeeds {
+    source.utf8() is some(text)
+      and csv.decode<CallsRow>(text, ',') returns rows
+      and has_rows_added(@policy.catalog, old @policy.catalog, rows)
+  }
+
+  claim identical(self, Input {
+    ..old self,
+    policy: Policy { ..old @policy, catalog: @policy.catalog },
+  })
+
   text = source.utf8() else fail BadInput { message: "it isn't UTF-8" }
   rows = csv.decode<CallsRow>(text, ',') catch e { fail BadInput { message: "{e}" } }
 
-  for row in rows {
+  spec before = @policy.catalog
+  for at, row in rows {
+    invariant has_rows_added(@policy.catalog, before, rows[..at])
+
     not_found = BadInput { message: "\"{row.destination}\" isn't a destination" }
     edit item = @policy.catalog.items.get(row.destination) else fail not_found
     :destination(calls) = item.kind else fail not_found
@@ -270,6 +305,20 @@ pub fn Input.add_calls(edit self, source: [u8]) {
   }
 
   check_totals(@policy.catalog)
+}
+
+// The input is what these two files say, with nothing lost, added or changed.
+pub spec fn is_given_by(input: Input, menu_json: [u8], calls_csv: [u8]) -> Bool {
+  json.decode_strict<MenuFile>(menu_json) returns file
+    and is_read_from(input, file)
+    and calls_csv.utf8() is some(text)
+    and csv.decode<CallsRow>(text, ',') returns rows
+    and (every row in rows {
+      file.destinations.any(entry => entry.name == row.destination)
+    })
+    and every name, item in input.policy.catalog.items {
+      if item.kind is :destination(calls) { calls == calls_in(rows, name) }
+    }
 }
 
 // No call can hear more than every prompt. So if that much fits in an Int for all the calls, so

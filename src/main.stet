@@ -36,6 +36,16 @@ fn bad_file(file: cli.File, error: BadInput) -> Failure {
 }
 
 fn read_input(options: Options) -> Input {
+  claim if succeeds {
+    any io.read(menu_path, _) returned menu_json {
+      any io.read(calls_path, _) returned calls_csv {
+        menu_path == options.menu.path()
+          and calls_path == options.calls.path()
+          and input.is_given_by(result, menu_json, calls_csv)
+      }
+    }
+  }
+
   menu_json = read_file(options.menu)
   calls_csv = read_file(options.calls)
   var given = input.read_menu(menu_json) catch e { fail bad_file(options.menu, e) }
