@@ -69,6 +69,18 @@ fn agreed_total_ms(catalog: Catalog, choices: [Choice]) -> Int {
 }
 
 fn run(options: Options) {
+  // What's printed is the report on a plan for these files' rules, calls and current menu.
+  claim if succeeds {
+    any read_input(asked) returned read {
+      any report.write(reported, _) returned text {
+        identical(asked, options)
+          and identical(reported.policy, read.policy)
+          and reported.current == read.current
+          and io.printed() == text.bytes
+      }
+    }
+  }
+
   given = read_input(options)
   chosen = Plan.choose(given, search.propose(given)) catch e {
     message = "{e.breach.message()}, and no menu was found that keeps the rules and is as quick"
@@ -80,7 +92,8 @@ fn run(options: Options) {
     new_ms: agreed_total_ms(chosen.policy.catalog, chosen.menu),
   }
 
-  io.with_stdout(add => add(report.write(chosen, totals))) catch e {
+  written = report.write(chosen, totals)
+  io.with_stdout(add => add(written)) catch e {
     fail Failure { problem: :no_report, message: "the output is incomplete: {e.text()}" }
   }
 }

@@ -28,6 +28,13 @@ pub fn Plan.choose(input: Input, proposal: List<Choice>?) -> Plan {
           < exact_total(input.policy.catalog, input.current))
   }
 
+  // A menu that breaks one is only refused if nothing as quick was proposed.
+  claim if proposal is some(menu)
+      and exact_total(input.policy.catalog, menu)
+        <= exact_total(input.policy.catalog, input.current) {
+    succeeds
+  }
+
   // A saving is never passed over.
   claim if proposal is some(menu)
       and exact_total(input.policy.catalog, menu)

@@ -50,6 +50,11 @@ fn averages(plan: Plan, totals: Totals) -> Text {
 }
 
 fn average_ms(total_ms: Int, calls: Int) -> Int {
+  // It's the nearest millisecond, and a half goes up.
+  claim if total_ms >= 0 and calls > 0 {
+    (2 * result - 1) * calls <= 2 * total_ms < (2 * result + 1) * calls
+  }
+
   total_ms.mul_div(1, calls, :half_up) else panic("input with no calls is refused")
 }
 
