@@ -1,0 +1,160 @@
+"""Runs the built program, $PROGRAM, and goes through its report as a caller would.
+
+A bank is the contents of a menu file, and its calls are rows of (destination, count). The checks are
+written from SPEC.md and README.md, and know only the two files and the printed text."""
+import csv
+import json
+import os
+import re
+import subprocess
+import tempfile
+from collections import Counter, namedtuple
+
+KEYPAD = "1234567890*#"
+
+# A choice as a caller meets it: the headings above it, the keys to it, and the wait for it.
+Stop = namedtuple("Stop", "choice under pressed wait_ms")
+
+
+def run(bank, rows):
+    with tempfile.TemporaryDirectory(dir=".") as folder:
+        paths = [f"{folder}/menu.json", f"{folder}/calls.csv"]
+        with open(paths[0], "w", encoding="utf-8") as file:
+            json.dump(bank, file, ensure_ascii=False)
+        with open(paths[1], "w", encoding="utf-8", newline="") as file:
+            csv.writer(file).writerows([("destination", "calls"), *rows])
+        return subprocess.run([os.environ["PROGRAM"], *paths], capture_output=True, encoding="utf-8")
+
+
+def entries(bank):
+    return {entry["name"]: entry for entry in bank["headings"] + bank["destinations"]}
+
+
+def prompt_ms(entry):
+    return round(entry["seconds"] * 1000)
+
+
+def dial(items, menu, under=(), pressed="", heard_ms=0):
+    """Yields a Stop for each heading and destination."""
+    for choice in menu:
+        heard_ms += prompt_ms(items[choice["name"]])
+        yield Stop(choice, under, pressed + choice["key"], heard_ms)
+        yield from dial(items, choice.get("menu", []), under + (choice["name"],), pressed + choice["key"], heard_ms)
+
+
+def waits(bank, menu):
+    return {stop.choice["name"]: stop.wait_ms for stop in dial(entries(bank), menu) if "menu" not in stop.choice}
+
+
+def total_ms(bank, rows, menu):
+    wait_ms = waits(bank, menu)
+    return sum(count * wait_ms[name] for name, count in rows)
+
+
+def breaches(bank, menu):
+    """Lists the ways in which a menu breaks the bank's rules."""
+    items = entries(bank)
+    stops = list(dial(items, menu))
+    found = []
+    if sorted(waits(bank, menu)) != sorted(entry["name"] for entry in bank["destinations"]):
+        found.append("the destinations differ")
+    if len({stop.choice["name"] for stop in stops}) < len(stops):
+        found.append("something is offered twice")
+
+    for choice, under, pressed, _ in stops:
+        if not set(under) <= set(items[choice["name"]].get("approved_under", [])):
+            found.append(f"{choice['name']} isn't approved under {under}")
+        if len(pressed) > bank["max_depth"]:
+            found.append(f"{choice['name']} is too deep")
+
+    submenus = [(stop.choice["menu"], items[stop.choice["name"]]) for stop in stops if "menu" in stop.choice]
+    for choices, heading in [(menu, {})] + submenus:
+        keys = [choice["key"] for choice in choices + bank["reserved_keys"]]
+        if not choices or not len(set(keys)) == len(keys) <= heading.get("max_keys", bank["max_keys"]):
+            found.append(f"{heading.get('name', 'the main menu')} has the keys {keys}")
+
+    leads_to = {stop.pressed: stop.choice["name"] for stop in stops}
+    for choice, _, pressed, _ in dial(items, bank["menu"]):
+        if choice.get("reserved") and leads_to.get(pressed) != choice["name"]:
+            found.append(f"{pressed} no longer leads to {choice['name']}")
+    return found
+
+
+def read_script(bank, sections):
+    """Returns the menu that a script describes, in the form of a menu file's."""
+    items = entries(bank)
+    pages = {title.split(": ")[0]: (title.partition(": ")[2], lines) for title, *lines in sections}
+    assert len(pages) == len(sections), "two menus have one title"
+    closing = [f"  {entry['prompt']}, press {entry['key']}." for entry in bank["reserved_keys"]]
+
+    def read_page(label, route):
+        heading, lines = pages.pop(label)
+        end = len(lines) - len(closing)
+        assert lines[end:] == closing, f"{label} doesn't end with the reserved keys"
+        menu = []
+        for line in lines[:end]:
+            prompt, key, target = re.fullmatch(r"  (.+), press (.)\.  +-> (.+)", line).groups()
+            choice = {"key": key, "name": target}
+            if target == "Menu " + "-".join(route + key):
+                choice["name"], choice["menu"] = read_page(target, route + key)
+            assert key in KEYPAD and prompt == items[choice["name"]].get("prompt", f"For {choice['name']}"), line
+            menu.append(choice)
+        return heading, menu
+
+    _, menu = read_page("Main menu", "")
+    assert not pages, f"no key leads to {list(pages)}"
+    return menu
+
+
+def seconds(ms):
+    return f"{ms // 1000}.{ms % 1000:03} s"
+
+
+def cells(lines):
+    return [re.split(r"  +", line.strip()) for line in lines]
+
+
+def without_marks(menu):
+    return [(choice["key"], choice["name"], without_marks(choice.get("menu", []))) for choice in menu]
+
+
+def check_report(bank, rows, report):
+    """Checks each rule and each figure against what a caller hears, and returns the new menu."""
+    *script, averages, delays = [section.splitlines() for section in report.split("\n\n")]
+    menu = read_script(bank, script)
+    assert not breaches(bank, menu), breaches(bank, menu)
+
+    before_ms, after_ms = total_ms(bank, rows, bank["menu"]), total_ms(bank, rows, menu)
+    is_unchanged = without_marks(menu) == without_marks(bank["menu"])
+    assert after_ms <= before_ms, "the calls listen for longer"
+    assert after_ms < before_ms or is_unchanged or breaches(bank, bank["menu"]), "it changed for no saving"
+
+    calls = Counter()
+    for name, count in rows:
+        calls[name] += count
+    count = sum(calls.values())
+    assert cells(averages) == [
+        [f"Average wait over {count:,} {'call' if count == 1 else 'calls'}"],
+        ["Current menu", seconds((2 * before_ms + count) // (2 * count))],
+        ["New menu", seconds((2 * after_ms + count) // (2 * count))],
+    ] + [["No quicker menu was found, so it's unchanged."]] * is_unchanged, averages
+
+    before, after = waits(bank, bank["menu"]), waits(bank, menu)
+    slower = [
+        [name, f"{calls[name]:,}", seconds(before[name]), seconds(after[name])]
+        for name in (entry["name"] for entry in bank["destinations"])
+        if after[name] > before[name]
+    ]
+    table = [["Destinations that take longer to reach"], ["Destination", "Calls", "Current", "New"], *slower]
+    assert cells(delays) == (table if slower else [["No destination takes longer to reach."]]), delays
+    return menu
+
+
+def new_menu(bank, rows):
+    """Returns the program's menu, once its report has been checked, or None if it found none."""
+    ended = run(bank, rows)
+    if ended.returncode == 1:
+        assert not ended.stdout and breaches(bank, bank["menu"]), "a menu that keeps the rules was refused"
+        return None
+    assert (ended.returncode, ended.stderr) == (0, ""), ended
+    return check_report(bank, rows, ended.stdout)
