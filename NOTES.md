@@ -31,6 +31,8 @@
 - The current menu has to offer every destination once, with no clashing keys and no empty heading.
 - Names are matched exactly. A name that's unknown, in either file, is refused, as is an unknown
   field in the menu file.
+- A destination can't have a name such as "Menu 2" or "Menu 2-1", since the script would then seem to
+  send its callers to that menu.
 - A destination's rows in the calls file add up. One with no row has no calls, but is still listed if
   it gets slower.
 - A calls file with no calls is refused, as is one whose total time could overflow 64 bits.

@@ -2,7 +2,7 @@
 import csv
 import json { Json }
 import unicode
-import ./menu { Catalog, Choice, Item, Key, KeyLimit, Kind }
+import ./menu { Catalog, Choice, Item, Key, KeyLimit, Kind, keypad }
 import ./policy { Policy, ReservedKey, find_defect, is_usable }
 
 // The rules and the calls, and the menu that's in use today. That menu is usable, but it may break
@@ -172,6 +172,12 @@ fn read_catalog(file: MenuFile) -> Catalog {
 
   var catalog = Catalog { items: Map() }
   for entry in file.destinations {
+    if is_menu_label(entry.name) {
+      fail BadInput {
+        message: "\"{entry.name}\" is what the script calls a menu, so it can't be a destination",
+      }
+    }
+
     item = new_item(:destination(0), entry.name, entry.prompt, entry.seconds, entry.approved_under)
     add_item(edit catalog, entry.name, item)
   }
@@ -197,6 +203,11 @@ fn read_catalog(file: MenuFile) -> Catalog {
   }
 
   catalog
+}
+
+// The script says "-> Menu 2-1" of a key that opens a menu, and "-> NAME" of a destination's.
+fn is_menu_label(name: Str) -> Bool {
+  name.strip_prefix("Menu ") is some(route) and route.split('-').all(key => keypad.has(key))
 }
 
 fn new_item(

@@ -67,6 +67,13 @@ test "names and approvals have to make sense" {
     == "the key 0 is reserved twice"
 }
 
+test "a destination can't have a name that the script would give a menu" {
+  name = each("Menu 2", "Menu 1-*")
+  expect menu_error(`"loans"`, "\"{name}\"")
+    == "\"{name}\" is what the script calls a menu, so it can't be a destination"
+  expect menu_error(`"loans"`, each(`"Menu"`, `"Menu 2027"`, `"Menu of fees"`)) == "accepted"
+}
+
 test "a value that's out of range is refused, with its place" {
   expect menu_error(`"max_keys": 4`, `"max_keys": 13`) == `"max_keys": must be 1 to 12`
   expect menu_error(`"max_depth": 2`, `"max_depth": 0`) == `"max_depth": must be at least 1`
