@@ -97,6 +97,8 @@ fn room_under(policy: Policy, under: [Text]) -> Int {
 
 fn Node.is_overfull(self) -> Bool { @room is some(room) and @children.size > room }
 
+fn Node.is_reserved_and_empty(self) -> Bool { @children.is_empty() and @reserved_key is not none }
+
 pub fn Node.is_movable(self) -> Bool { @parent is not none and @reserved_key is none }
 
 // Returns true if `self` belongs earlier in a menu than `other`.
@@ -106,7 +108,7 @@ pub fn Node.is_ahead_of(self, other: Node) -> Bool {
 
 fn Node.breaches(self) -> Int {
   room = @room else return 0
-  if @children.is_empty() and @reserved_key is not none { 1 } else { max(@children.size - room, 0) }
+  if @is_reserved_and_empty() { 1 } else { max(@children.size - room, 0) }
 }
 
 fn Node.moved(self) -> Int {
@@ -171,6 +173,15 @@ pub fn Layout.undo(edit self, mark: Size = 0) {
 pub fn Layout.overfilled_since(self, mark: Size) -> Id? {
   for (id, _) in @journal[mark..] {
     if @nodes[id].parent is some(menu) and @nodes[menu].is_overfull() { return menu }
+  }
+
+  none
+}
+
+// Returns a reserved heading that has lost its last choice since a mark.
+pub fn Layout.emptied_since(self, mark: Size) -> Id? {
+  for (_, left) in @journal[mark..] {
+    if left is some(menu) and @nodes[menu].is_reserved_and_empty() { return menu }
   }
 
   none

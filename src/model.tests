@@ -47,6 +47,28 @@ pub fn random_bank(seed: u64) -> Input {
   Input { policy, current }
 }
 
+// Each heading is reserved and has one destination. The other two can only be in the main menu, so
+// nothing can move without leaving a heading empty.
+pub fn cramped_bank(seed: u64) -> Input {
+  var policy = random_bank(seed).policy
+  policy.max_keys = 5 + policy.reserved_keys.size
+  policy.reserved_choices.clear()
+
+  var current = List<Choice>()
+  for at, name in destinations {
+    key = ["1", "3", "4", "5", "6"][at]
+    if headings.get(at) is some(heading) {
+      policy.reserved_choices.push(Choice { name: heading, key })
+      current.append([Choice { name: heading, key }, Choice { name, key: "1", under: [heading] }])
+    } else {
+      policy.catalog.items[name].approved_under.clear()
+      current.push(Choice { name, key })
+    }
+  }
+
+  Input { policy, current }
+}
+
 fn add_menu(
   parents: Map<Text, Text>,
   under: [Text],

@@ -1,10 +1,11 @@
 // Random changes to a layout, for the search to try. Each keeps the approvals, the limit on depth
-// and the reserved keys, but may leave a menu with too many choices.
+// and the reserved keys, but may leave a menu too full, or a reserved heading empty.
 import random { Rng }
 import ./layout { Id, Layout, main_menu }
 
-// How many choices one change may push out of menus that it has filled.
-const max_evictions = 6
+// How many more choices one change may move, out of menus that it has filled or into reserved
+// headings that it has emptied.
+const max_knock_on_moves = 6
 
 // How many menus are drawn for a choice before it's left under the heading that's being emptied.
 const scatter_attempts = 4
@@ -25,12 +26,32 @@ pub fn change(edit layout: Layout, edit rng: Rng) {
   }
 
   layout.close_emptied(mark)
-  for _ in 0..max_evictions {
-    crowded = layout.overfilled_since(mark) else return
-    evicted = rng.choice(layout.nodes[crowded].children) else panic("an overfull menu has a choice")
-    if layout.nodes[evicted].is_movable() { _ = relocate(edit layout, evicted, edit rng) }
+  for _ in 0..max_knock_on_moves {
+    if layout.overfilled_since(mark) is some(crowded) {
+      evict(edit layout, crowded, edit rng)
+    } else if layout.emptied_since(mark) is some(heading) {
+      refill(edit layout, heading, edit rng)
+    } else {
+      return
+    }
+
     layout.close_emptied(mark)
   }
+}
+
+fn evict(edit layout: Layout, crowded: Id, edit rng: Rng) {
+  evicted = rng.choice(layout.nodes[crowded].children) else panic("an overfull menu has a choice")
+  if layout.nodes[evicted].is_movable() { _ = relocate(edit layout, evicted, edit rng) }
+}
+
+// A reserved heading can't close, so its last choice can only leave if another takes its place.
+fn refill(edit layout: Layout, heading: Id, edit rng: Rng) {
+  var candidates = List<Id>()
+  for id, node in layout.nodes {
+    if node.is_movable() and node.approved.has(heading) { candidates.push(id) }
+  }
+
+  if rng.choice(candidates) is some(id) { _ = move_if_fits(edit layout, id, heading) }
 }
 
 // Moves a choice to the main menu or under one of its approved headings, and opens that heading

@@ -1,5 +1,5 @@
 import ./menu { Catalog, Item, total_ms }
-import ./model { least_total_ms, random_bank }
+import ./model { cramped_bank, least_total_ms, random_bank }
 import ./old_module
 import ./policy { Policy, find_breach }
 import ./samples { bank_menu, bank_policy, destination, heading, outline }
@@ -20,6 +20,25 @@ test "a reserved choice stays where it is, however common" {
   policy = Policy { ..pin_policy(), reserved_choices: outline(["2 cards", "1 cards/pin"]) }
   expect propose(Input { policy, current: bank_menu() })
     == outline(["2 cards", "1 cards/pin", "2 cards/lost", "1 balance", "3 loans"])
+}
+
+test "two choices change places, though neither may leave its reserved heading empty" {
+  items: Map<Text, Item> = Map.of_pairs([
+    ("A", heading(1)),
+    ("B", heading(5)),
+    ("x", destination(2, 1, ["A", "B"])),
+    ("y", destination(2, 4, ["A", "B"])),
+  ])
+
+  policy = Policy {
+    catalog: Catalog { items },
+    max_keys: 2,
+    max_depth: 2,
+    reserved_choices: outline(["1 A", "2 B"]),
+  }
+
+  expect propose(Input { policy, current: outline(["1 A", "1 A/x", "2 B", "1 B/y"]) })
+    == outline(["1 A", "1 A/y", "2 B", "1 B/x"])
 }
 
 test "nothing is proposed if the destinations can't fit" {
@@ -63,6 +82,19 @@ test "on small banks, it finds the best menu that there is, or rightly finds non
   var possible = 0
   for seed in 0..100 {
     bank = random_bank(u64(seed))
+    found = propose(bank).map(menu => total_ms(bank.policy.catalog, menu))
+    expect (seed, found) == (seed, least_total_ms(bank.policy))
+    if found is not none { possible += 1 }
+  }
+
+  expect 50 < possible < 100
+}
+
+test "it does so too where no choice can leave its reserved heading unless another takes its place" {
+  set_time_limit(120s)
+  var possible = 0
+  for seed in 0..100 {
+    bank = cramped_bank(u64(seed))
     found = propose(bank).map(menu => total_ms(bank.policy.catalog, menu))
     expect (seed, found) == (seed, least_total_ms(bank.policy))
     if found is not none { possible += 1 }
