@@ -95,9 +95,14 @@ fn room_under(policy: Policy, under: [Text]) -> Int {
   max(policy.key_limit(under) - policy.reserved_keys.size, 0)
 }
 
-fn Node.is_overfull(self) -> Bool { @room is some(room) and @children.size > room }
+pub fn Node.has_room(self) -> Bool { @room is some(room) and @children.size < room }
 
-fn Node.is_reserved_and_empty(self) -> Bool { @children.is_empty() and @reserved_key is not none }
+// Returns how many of its choices a menu has no room for.
+pub fn Node.excess(self) -> Int { max(@children.size - (@room else 0), 0) }
+
+fn Node.is_empty_reserved_heading(self) -> Bool {
+  @room is not none and @children.is_empty() and @reserved_key is not none
+}
 
 pub fn Node.is_movable(self) -> Bool { @parent is not none and @reserved_key is none }
 
@@ -107,8 +112,7 @@ pub fn Node.is_ahead_of(self, other: Node) -> Bool {
 }
 
 fn Node.breaches(self) -> Int {
-  room = @room else return 0
-  if @is_reserved_and_empty() { 1 } else { max(@children.size - room, 0) }
+  if @is_empty_reserved_heading() { 1 } else { @excess() }
 }
 
 fn Node.moved(self) -> Int {
@@ -151,7 +155,7 @@ pub fn Layout.close_emptied(edit self, mark: Size = 0) {
 }
 
 // Takes a heading out of use if it has nothing under it, and then does the same for its parent.
-fn Layout.close_if_empty(edit self, id: Id) {
+pub fn Layout.close_if_empty(edit self, id: Id) {
   node = @nodes[id]
   if node.room is none or not node.children.is_empty() or not node.is_movable() { return }
   parent = node.parent else return
@@ -172,7 +176,7 @@ pub fn Layout.undo(edit self, mark: Size = 0) {
 // Returns a menu that has gained a choice since a mark, and has too many.
 pub fn Layout.overfilled_since(self, mark: Size) -> Id? {
   for (id, _) in @journal[mark..] {
-    if @nodes[id].parent is some(menu) and @nodes[menu].is_overfull() { return menu }
+    if @nodes[id].parent is some(menu) and @nodes[menu].excess() > 0 { return menu }
   }
 
   none
@@ -181,7 +185,7 @@ pub fn Layout.overfilled_since(self, mark: Size) -> Id? {
 // Returns a reserved heading that has lost its last choice since a mark.
 pub fn Layout.emptied_since(self, mark: Size) -> Id? {
   for (_, left) in @journal[mark..] {
-    if left is some(menu) and @nodes[menu].is_reserved_and_empty() { return menu }
+    if left is some(menu) and @nodes[menu].is_empty_reserved_heading() { return menu }
   }
 
   none

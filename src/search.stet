@@ -5,6 +5,7 @@ import ./input { Input }
 import ./layout { Id, Layout, Score, main_menu }
 import ./menu { Choice }
 import ./regroup
+import ./repair
 
 // These were tuned on menus of 30 to 125 destinations, where longer rounds gained very little.
 const rounds = 8
@@ -14,8 +15,18 @@ const cooling_ratio = 0.001  // A round's last temperature, as a part of its fir
 // Returns the best menu that was found, or none if none of them kept the rules. In each round,
 // `effort` changes are tried for each destination and heading.
 pub fn propose(input: Input, effort: Size = full_effort) -> List<Choice>? {
-  var layout = try Layout.of_current(input.policy, input.current)
-  var rng = random.new(1)
+  current = try Layout.of_current(input.policy, input.current)
+  var layout = copy current, rng = random.new(1)
+  improve(edit layout, effort, edit rng)
+  if layout.score.breaches > 0 {
+    layout = try repair.fit_everything(current, effort * layout.nodes.size, edit rng)
+    improve(edit layout, effort, edit rng)
+  }
+
+  if layout.score.breaches == 0 { layout.outline(input.policy) } else { none }
+}
+
+fn improve(edit layout: Layout, effort: Size, edit rng: Rng) {
   steps = effort * layout.nodes.size
   descend(edit layout)
   for _ in 0..rounds {
@@ -27,7 +38,6 @@ pub fn propose(input: Input, effort: Size = full_effort) -> List<Choice>? {
   // nothing. A cold one settles those.
   anneal(edit layout, steps, 0.0, edit rng)
   descend(edit layout)
-  if layout.score.breaches == 0 { layout.outline(input.policy) } else { none }
 }
 
 // Wanders from layout to layout as it cools, and then goes back to the best one that it met.
