@@ -133,6 +133,14 @@ spec fn reserved_lines(entries: [ChoiceEntry], under: [Text]) -> [Line] {
   })
 }
 
+// Each heading above a reserved choice is reserved too, so all the keys to it keep their meaning.
+spec fn reserves_whole_routes(entries: [ChoiceEntry]) -> Bool {
+  every entry in entries {
+    (entry.reserved or not entry.menu.any(inner => inner.reserved))
+      and reserves_whole_routes(entry.menu)
+  }
+}
+
 // The input has all that the menu file says, and no rule or choice that it doesn't.
 spec fn is_read_from(input: Input, file: MenuFile) -> Bool {
   has_items_of(input.policy.catalog, file)
@@ -146,6 +154,7 @@ pub fn read_menu(source: [u8]) -> Input {
   claim if succeeds {
     json.decode_strict<MenuFile>(source) returns file
       and is_read_from(result, file)
+      and reserves_whole_routes(file.menu)
       and has_no_calls(result.policy.catalog)
   }
 
@@ -254,6 +263,8 @@ fn add_choices(
   claim if succeeds {
     lines(reserved) == lines(old reserved) + reserved_lines(entries, under)
   }
+
+  claim if succeeds { reserves_whole_routes(entries) }
 
   for entry in entries {
     // A key can only keep its meaning if the keys that lead to its menu keep theirs.
