@@ -106,6 +106,7 @@ pub proof fn route_has_one_heading(policy: Policy, menu: [Choice], route: [Key],
   claim menu[a].name == menu[b].name
   decreases route.size
 
+  // The rest of the route leads to the heading above each of them, so that's the same one.
   level = route.size - 1
   if level > 0 {
     keys_lead_to(policy, menu, a, level - 1)
@@ -118,12 +119,11 @@ pub proof fn route_has_one_heading(policy: Policy, menu: [Choice], route: [Key],
       choice => choice.name == menu[b].under[level - 1]
         and choice.under == menu[b].under[..level - 1]
     ) else return
-    prove menu[above_a].under + [menu[above_a].name] == menu[a].under
-    prove menu[above_b].under + [menu[above_b].name] == menu[b].under
     route_has_one_heading(policy, menu, route[..level], above_a, above_b)
     name_has_one_choice(policy, menu, menu[above_a], menu[above_b])
   }
 
+  // So they're in the same menu, where the route's last key has only one meaning.
   prove menu[a].under == menu[b].under
   prove every choice in menu {
     if choice.name == menu[a].name { choice == menu[a] }
@@ -136,8 +136,6 @@ pub proof fn route_has_one_heading(policy: Policy, menu: [Choice], route: [Key],
   } by {
     name_has_one_choice(policy, menu, choice, menu[b])
   }
-
-  prove menu[a].key == route[level] and menu[b].key == route[level]
 }
 
 proof fn name_has_one_choice(policy: Policy, menu: [Choice], a: Choice, b: Choice) {
