@@ -25,6 +25,7 @@
 - A heading is used at most once, and never with nothing under it. One that doesn't help is dropped.
 - Keys are given out in the order 1 to 9, 0, * and #, around the reserved ones. A reserved choice is
   announced wherever it's best, so its key may be heard out of order.
+- A heading's own `max_keys` replaces the general one in its menu alone, and may be higher.
 - A reserved choice's headings have to be reserved too. What's under a reserved heading may change.
 - The keys that are reserved in every menu aren't destinations, and have no calls or wait.
 - Where a move saves no time, the search prefers to leave a choice under its current heading.
