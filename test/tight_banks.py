@@ -1,5 +1,5 @@
 #!/usr/bin/env python3
-"""Checks that exit code 1 is deserved, on banks of 20 to 100 destinations that only just fit.
+"""Checks that the search doesn't get stuck on banks of 20 to 100 destinations that only just fit.
 
 Each bank is built around a hidden menu that keeps its rules and is quicker than its current one."""
 import itertools
@@ -64,11 +64,31 @@ def tight_bank(rng, size):
 
     assert not caller.breaches(bank, hidden)
     assert caller.total_ms(bank, rows, hidden) <= caller.total_ms(bank, rows, current)
-    return bank, rows
+    return bank, rows, hidden
 
 
-# The search for speed alone finds no menu for any of these.
-for size, seeds in {20: [8, 9], 30: [5, 10], 45: [4, 5], 60: [1, 2], 80: [1, 2], 100: [0, 1]}.items():
-    for seed in seeds:
-        bank, rows = tight_bank(random.Random(seed), size)
-        assert caller.new_menu(bank, rows), f"{size} destinations, seed {seed}: exit code 1 wasn't deserved"
+def check_that_a_menu_is_found():
+    # The search for speed alone finds no menu for any of these.
+    for size, seeds in {20: [8, 9], 30: [5, 10], 45: [4, 5], 60: [1, 2], 80: [1, 2], 100: [0, 1]}.items():
+        for seed in seeds:
+            bank, rows, _ = tight_bank(random.Random(seed), size)
+            assert caller.new_menu(bank, rows), f"{size} destinations, seed {seed}: exit code 1 wasn't deserved"
+
+
+def check_that_it_is_as_quick_as_the_hidden_one():
+    for size, seed in [(45, 150), (45, 114), (30, 477)]:
+        bank, rows, hidden = tight_bank(random.Random(seed), size)
+
+        # The hidden menu is hard to beat if its shortest waits have the most calls.
+        wait_ms = caller.waits(bank, hidden)
+        rows = list(zip(sorted(wait_ms, key=wait_ms.get), [count for _, count in rows]))
+
+        menu = caller.new_menu(bank, rows)
+        assert menu, f"{size} destinations, seed {seed}: exit code 1 wasn't deserved"
+        excess = caller.total_ms(bank, rows, menu) / caller.total_ms(bank, rows, hidden) - 1
+        assert excess <= 0, f"{size} destinations, seed {seed}: {excess:.1%} slower than the hidden menu"
+
+
+if __name__ == "__main__":
+    check_that_a_menu_is_found()
+    check_that_it_is_as_quick_as_the_hidden_one()
