@@ -2,6 +2,7 @@
 // and the reserved keys, but may leave a menu too full, or a reserved heading empty.
 import random { Rng }
 import ./layout { Id, Layout, main_menu }
+import ./repair
 
 // How many more choices one change may move, out of menus that it has filled or into reserved
 // headings that it has emptied.
@@ -10,10 +11,18 @@ const max_knock_on_moves = 6
 // How many menus are drawn for a choice before it's left under the heading that's being emptied.
 const scatter_attempts = 4
 
+// Under soft limits, how often an evicted destination looks for a chain of others to make way.
+// Random moves seldom find a long one, but looking is slow.
+const chain_chance = 0.25
+
+// Where nearly every menu is full, the way to a quicker layout may lead through some that are too
+// full. With soft limits on keys, the search can pass through those.
+pub type Limits = firm | soft
+
 type Neighbors = all | rarer
 
 // Makes one random change, or none if the one that was drawn isn't allowed.
-pub fn change(edit layout: Layout, edit rng: Rng) {
+pub fn change(edit layout: Layout, limits: Limits, edit rng: Rng) {
   id = rng.between(1, layout.nodes.size - 1)
   if not layout.nodes[id].is_movable() { return }
 
@@ -28,7 +37,7 @@ pub fn change(edit layout: Layout, edit rng: Rng) {
   layout.close_emptied(mark)
   for _ in 0..max_knock_on_moves {
     if layout.overfilled_since(mark) is some(crowded) {
-      evict(edit layout, crowded, edit rng)
+      evict(edit layout, crowded, limits, edit rng)
     } else if layout.emptied_since(mark) is some(heading) {
       refill(edit layout, heading, edit rng)
     } else {
@@ -39,9 +48,14 @@ pub fn change(edit layout: Layout, edit rng: Rng) {
   }
 }
 
-fn evict(edit layout: Layout, crowded: Id, edit rng: Rng) {
+fn evict(edit layout: Layout, crowded: Id, limits: Limits, edit rng: Rng) {
   evicted = rng.choice(layout.nodes[crowded].children) else panic("an overfull menu has a choice")
-  if layout.nodes[evicted].is_movable() { _ = relocate(edit layout, evicted, edit rng) }
+  if not layout.nodes[evicted].is_movable() { return }
+  if limits is :soft and rng.chance(chain_chance) and repair.move_out(edit layout, evicted) {
+    return
+  }
+
+  _ = relocate(edit layout, evicted, edit rng)
 }
 
 // A reserved heading can't close, so its last choice can only leave if another takes its place.

@@ -93,6 +93,16 @@ fn place_destinations(edit layout: Layout) -> Int {
   shortfall
 }
 
+// Moves a destination to another menu, and as many others as have to make way. Returns false, with
+// nothing moved, if there's no such way or `id` isn't a destination that may move.
+pub fn move_out(edit layout: Layout, id: Id) -> Bool {
+  if not is_loose(layout, id) { return false }
+
+  menu = layout.nodes[id].parent else panic("a movable choice is in a menu")
+  var tried = List.filled_by(layout.nodes.size, other => other == menu)
+  place(edit layout, id, edit tried)
+}
+
 fn is_loose(layout: Layout, id: Id) -> Bool {
   layout.nodes[id].room is none and layout.nodes[id].is_movable()
 }

@@ -51,3 +51,25 @@ test "a repaired layout keeps the rules, and its score is its time" (seed: u64) 
   expect find_breach(bank.policy, menu) is none
   expect layout.score.time_ms == total_ms(bank.policy.catalog, menu)
 }
+
+test "a destination leaves its menu if others can make way, and otherwise nothing moves" {
+  items: Map<Text, Item> = Map.of_pairs([
+    ("A", Item { ..heading(1), kind: :heading(1) }),
+    ("B", Item { ..heading(1), kind: :heading(2) }),
+    ("w", destination(1, 1, ["A"])),
+    ("x", destination(1, 1, ["A", "B"])),
+    ("y", destination(1, 1, ["B"])),
+  ])
+
+  policy = Policy { catalog: Catalog { items }, max_keys: 3, max_depth: 2 }
+  var layout = try Layout.of_current(policy, outline(["1 w", "2 A", "1 A/x", "3 B", "1 B/y"]))
+  w = try layout.nodes.find_where(node => node.name == "w")
+  expect move_out(edit layout, w)
+  expect layout.outline(policy) == outline(["1 B", "1 B/x", "2 B/y", "2 A", "1 A/w"])
+
+  // Now the main menu has room for its two headings alone.
+  full = Policy { ..policy, max_keys: 2 }
+  layout = try Layout.of_current(full, layout.outline(policy))
+  for id in 1..layout.nodes.size { expect not move_out(edit layout, id) }
+  expect layout.mark() == 0
+}

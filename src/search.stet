@@ -4,7 +4,7 @@ import random { Rng }
 import ./input { Input }
 import ./layout { Id, Layout, Score, main_menu }
 import ./menu { Choice }
-import ./regroup
+import ./regroup { Limits }
 import ./repair
 
 // These were tuned on menus of 30 to 125 destinations, where longer rounds gained very little.
@@ -12,50 +12,71 @@ const rounds = 8
 const full_effort = 2000
 const cooling_ratio = 0.001  // A round's last temperature, as a part of its first.
 
+// These are for soft limits, and were tuned on banks of 20 to 60 destinations that only just fit.
+const penalty_step = 1.01
+const max_penalty_ratio = 1000.0  // The highest penalty, over a round's first temperature.
+const max_soft_choices = 80       // A larger bank gets no more steps, since each is slower there.
+const max_soft_breaches = 3       // A bank that's further from fitting isn't worth the time.
+
 // Returns the best menu that was found, or none if none of them kept the rules. In each round,
 // `effort` changes are tried for each destination and heading.
 pub fn propose(input: Input, effort: Size = full_effort) -> List<Choice>? {
   current = try Layout.of_current(input.policy, input.current)
   var layout = copy current, rng = random.new(1)
-  improve(edit layout, effort, edit rng)
-  if layout.score.breaches > 0 {
-    layout = try repair.fit_everything(current, effort * layout.nodes.size, edit rng)
-    improve(edit layout, effort, edit rng)
+  steps = effort * layout.nodes.size
+  improve(edit layout, steps, :firm, edit rng)
+  if layout.score.breaches > 0 and repair.fit_everything(current, steps, edit rng) is some(fitted) {
+    layout = fitted
+    improve(edit layout, steps, :firm, edit rng)
+  }
+
+  // Soft limits come last, since by themselves they do worse on large banks with many approvals.
+  if layout.score.breaches <= max_soft_breaches {
+    improve(edit layout, min(steps, effort * max_soft_choices), :soft, edit rng)
   }
 
   if layout.score.breaches == 0 { layout.outline(input.policy) } else { none }
 }
 
-fn improve(edit layout: Layout, effort: Size, edit rng: Rng) {
-  steps = effort * layout.nodes.size
+fn improve(edit layout: Layout, steps: Int, limits: Limits, edit rng: Rng) {
   descend(edit layout)
   for _ in 0..rounds {
-    anneal(edit layout, steps, F64(layout.score.time_ms) / F64(layout.nodes.size), edit rng)
+    temperature = F64(layout.score.time_ms) / F64(layout.nodes.size)
+    anneal(edit layout, steps, temperature, limits, edit rng)
     descend(edit layout)
   }
 
   // Even the end of a round is too hot to notice the rarest destinations, or a move that saves
   // nothing. A cold one settles those.
-  anneal(edit layout, steps, 0.0, edit rng)
+  anneal(edit layout, steps, 0.0, :firm, edit rng)
   descend(edit layout)
 }
 
 // Wanders from layout to layout as it cools, and then goes back to the best one that it met.
-fn anneal(edit layout: Layout, steps: Int, first_temperature: F64, edit rng: Rng) {
+fn anneal(edit layout: Layout, steps: Int, first_temperature: F64, limits: Limits, edit rng: Rng) {
   cooling = cooling_ratio.pow(1.0 / F64(steps))
-  var best = layout.score, temperature = first_temperature
+  var best = layout.score, temperature = first_temperature, penalty_ms = first_temperature
   for _ in 0..steps {
     before = layout.score
     mark = layout.mark()
-    regroup.change(edit layout, edit rng)
+    regroup.change(edit layout, limits, edit rng)
     if layout.score < best {
       best = layout.score
       layout.keep()
-    } else if not is_accepted(before, layout.score, temperature, edit rng) {
-      layout.undo(mark)
+    } else {
+      stands = match limits {
+        :firm => is_accepted(before, layout.score, temperature, edit rng)
+        :soft => is_worth_its_penalty(before, layout.score, temperature, penalty_ms, edit rng)
+      }
+
+      if not stands { layout.undo(mark) }
     }
 
     temperature *= cooling
+
+    // Under soft limits, this keeps the layout near the edge of what fits.
+    penalty_ms *= if layout.score.breaches > 0 { penalty_step } else { 1.0 / penalty_step }
+    penalty_ms = penalty_ms.clamp(temperature, first_temperature * max_penalty_ratio)
   }
 
   layout.undo()
@@ -66,6 +87,18 @@ fn is_accepted(before: Score, after: Score, temperature: F64, edit rng: Rng) -> 
   if after <= before { return true }
   if after.breaches > before.breaches or temperature == 0.0 { return false }
   rng.chance((F64(before.time_ms - after.time_ms) / temperature).exp())
+}
+
+// Like `is_accepted`, but a breach only counts as some more listening time.
+fn is_worth_its_penalty(
+  before: Score,
+  after: Score,
+  temperature: F64,
+  penalty_ms: F64,
+  edit rng: Rng,
+) -> Bool {
+  cost_ms = F64(after.time_ms - before.time_ms) + penalty_ms * F64(after.breaches - before.breaches)
+  cost_ms <= 0.0 or rng.chance((-cost_ms / temperature).exp())
 }
 
 // Moves one choice at a time to another menu, for as long as that improves the score.
