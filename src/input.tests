@@ -74,6 +74,14 @@ test "a destination can't have a name that the script would give a menu" {
   expect menu_error(`"loans"`, each(`"Menu"`, `"Menu 2027"`, `"Menu of fees"`)) == "accepted"
 }
 
+test "a space or an invisible character doesn't make a name safe to print" {
+  expect menu_error(`"loans"`, `"Menu 2 "`)
+    == `"Menu 2 " is what the script calls a menu, so it can't be a destination`
+  expect menu_error(`"loans"`, `"pin "`) == `"pin " and "pin" look the same in the script`
+  expect menu_error(`"loans"`, `"\u200b"`)
+    == `"destinations[0].name": must be one line, and not blank`
+}
+
 test "a value that's out of range is refused, with its place" {
   expect menu_error(`"max_keys": 4`, `"max_keys": 13`) == `"max_keys": must be 1 to 12`
   expect menu_error(`"max_depth": 2`, `"max_depth": 0`) == `"max_depth": must be at least 1`
