@@ -82,6 +82,49 @@ test "a space or an invisible character doesn't make a name safe to print" {
     == `"destinations[0].name": must be one line, and not blank`
 }
 
+// A change to a name that a reader can't see, or could take for the table's own padding.
+type Disguise = invisible(at: u8, which: u8) | padded(at: u8, which: u8) | decomposed
+
+fn disguised(name: Str, disguises: [Disguise]) -> Text {
+  invisibles = ["\u{200b}", "\u{200d}", "\u{ad}", "\u{2060}", "\u{feff}", "\u{fe0f}", "\u{34f}"]
+  spaces = [" ", "\u{a0}", "\u{2003}", "\u{202f}", "\u{3000}"]
+
+  var parts = name.char_list().map(char => "{char}")
+  for disguise in disguises {
+    match disguise {
+      :invisible(at, which) =>
+        parts.insert(Int(at) % (parts.size + 1), invisibles[Int(which) % invisibles.size])
+      :padded(at, which) => {
+        gaps = [0, parts.size, parts.find(" ") else 0]
+        parts.insert(gaps[Int(at) % gaps.size], spaces[Int(which) % spaces.size])
+      }
+      :decomposed =>
+        parts = parts.flat_map(part => unicode.nfd(part).char_list().map(char => "{char}"))
+    }
+  }
+
+  parts.join("")
+}
+
+// Returns true if the bank's file is accepted with these names for two of its destinations.
+fn accepts_names(first: Str, second: Str) -> Bool {
+  source = bank_json.replace(`"loans"`, json.quote(first)).replace(`"lost"`, json.quote(second))
+  _ = read_menu(source) catch _ { return false }
+  true
+}
+
+test "a name is accepted only if a reader can tell it from all else that a key may lead to" (
+  disguises: List<Disguise>,
+) {
+  for name in ["Prêt relais", "Menu 2", "Menu 1-*", ""] {
+    expect not accepts_names(disguised(name, disguises), "Prêt relais")
+  }
+
+  for name in ["Pret relais", "prêt relais", "Prêtrelais", "Menu 22", "余额"] {
+    expect accepts_names(disguised(name, disguises), "Prêt relais")
+  }
+}
+
 test "a value that's out of range is refused, with its place" {
   expect menu_error(`"max_keys": 4`, `"max_keys": 13`) == `"max_keys": must be 1 to 12`
   expect menu_error(`"max_depth": 2`, `"max_depth": 0`) == `"max_depth": must be at least 1`
