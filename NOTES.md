@@ -33,7 +33,9 @@
 - Names are matched exactly. A name that's unknown, in either file, is refused, as is an unknown
   field in the menu file.
 - A destination can't have a name such as "Menu 2" or "Menu 2-1", since the script would then seem to
-  send its callers to that menu.
+  send its callers to that menu. Nor can two destinations' names look the same. For both rules, and
+  for whether a name or a prompt is blank, invisible characters, extra spaces and the way that an
+  accent was typed are ignored. Case counts, and so does a letter's alphabet.
 - A destination's rows in the calls file add up. One with no row has no calls, but is still listed if
   it gets slower.
 - A calls file with no calls is refused, as is one whose total time could overflow 64 bits.

@@ -17,7 +17,18 @@ type PromptSeconds = Seconds where it > 0, "must be more than 0"
 type Depth = Size where it >= 1, "must be at least 1"
 
 fn is_phrase(text: Str) -> Bool {
-  not unicode.trim(text).is_empty() and not text.char_list().any(char => char.is_unsafe_to_print())
+  not appearance(text).is_empty() and not text.char_list().any(char => char.is_unsafe_to_print())
+}
+
+// What a reader sees of a text. They can't make out invisible characters, the spaces around it, the
+// kind or number of spaces between its words, or how an accent was typed.
+fn appearance(text: Str) -> Text {
+  var visible = ""
+  for char in text.chars {
+    if not unicode.is_default_ignorable(char) { visible.push_char(char) }
+  }
+
+  unicode.nfc(unicode.words(visible).join(" "))
 }
 
 data MenuFile is Json {
@@ -181,15 +192,11 @@ fn read_catalog(file: MenuFile) -> Catalog {
 
   var catalog = Catalog { items: Map() }
   for entry in file.destinations {
-    if is_menu_label(entry.name) {
-      fail BadInput {
-        message: "\"{entry.name}\" is what the script calls a menu, so it can't be a destination",
-      }
-    }
-
     item = new_item(:destination(0), entry.name, entry.prompt, entry.seconds, entry.approved_under)
     add_item(edit catalog, entry.name, item)
   }
+
+  check_names_are_clear(file.destinations)
 
   for entry in file.headings {
     kind = Kind.heading(entry.max_keys)
@@ -214,7 +221,26 @@ fn read_catalog(file: MenuFile) -> Catalog {
   catalog
 }
 
-// The script says "-> Menu 2-1" of a key that opens a menu, and "-> NAME" of a destination's.
+// The script says "-> Menu 2-1" of a key that opens a menu, and "-> NAME" of a destination's. Its
+// reader has to be able to tell each of those from all the others.
+fn check_names_are_clear(destinations: [DestinationEntry]) {
+  var names_by_appearance = Map<Text, Text>()
+  for entry in destinations {
+    seen = appearance(entry.name)
+    if is_menu_label(seen) {
+      fail BadInput {
+        message: "\"{entry.name}\" is what the script calls a menu, so it can't be a destination",
+      }
+    }
+
+    if names_by_appearance.get(seen) is some(other) {
+      fail BadInput { message: "\"{other}\" and \"{entry.name}\" look the same in the script" }
+    }
+
+    names_by_appearance[seen] = entry.name
+  }
+}
+
 fn is_menu_label(name: Str) -> Bool {
   name.strip_prefix("Menu ") is some(route) and route.split('-').all(key => keypad.has(key))
 }
