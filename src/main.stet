@@ -8,6 +8,7 @@ import ./input { BadInput, Input }
 import ./menu { Catalog, Choice }
 import ./old_module
 import ./plan { Plan }
+import ./policy { keeps_rules }
 import ./report { Totals }
 import ./search
 
@@ -77,6 +78,36 @@ fn run(options: Options) {
           and identical(reported.policy, read.policy)
           and reported.current == read.current
           and io.printed() == text.bytes
+      }
+    }
+  }
+
+  // The search is made on those files, and the menu that's reported is as quick as what it found.
+  claim if succeeds {
+    any read_input(_) returned read {
+      any search.propose(searched, _) returned proposal {
+        any report.write(reported, _) returned _ {
+          identical(searched, read)
+            and if proposal is some(found) {
+              menu.exact_total(read.policy.catalog, reported.menu)
+                <= menu.exact_total(read.policy.catalog, found)
+            }
+        }
+      }
+    }
+  }
+
+  // The bank is only told that there's no menu if its current one breaks a rule, and the search was
+  // made and found nothing as quick.
+  claim if fails Failure { problem: :no_menu, .. } {
+    any read_input(_) returned read {
+      any search.propose(searched, _) returned proposal {
+        identical(searched, read)
+          and not keeps_rules(read.policy, read.current)
+          and if proposal is some(found) {
+            menu.exact_total(read.policy.catalog, found)
+              > menu.exact_total(read.policy.catalog, read.current)
+          }
       }
     }
   }
