@@ -130,6 +130,9 @@ fn run(options: Options) {
 }
 
 fn main() -> u8 {
+  // A run that failed never passes for one that printed its report.
+  claim if result == 0 { run never called or run returned _ }
+
   options = cli.read<Options>("shorter-menus") catch e { return cli.report(e) }
   run(options) catch failure {
     return io.report(

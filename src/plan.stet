@@ -90,6 +90,11 @@ pub fn Plan.delays(self) -> List<Delay> {
       and delay.new_ms > delay.current_ms
   }
 
+  // Only destinations are listed.
+  claim every delay in result {
+    @policy.catalog.items.get(delay.name)?.kind is some(:destination(_))
+  }
+
   var delays = List<Delay>()
   for name, item in @policy.catalog.items {
     if item.kind is :heading(_) { continue }
