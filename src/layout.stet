@@ -158,7 +158,7 @@ pub fn Layout.close_emptied(edit self, mark: Size = 0) {
 pub fn Layout.close_if_empty(edit self, id: Id) {
   node = @nodes[id]
   if node.room is none or not node.children.is_empty() or not node.is_movable() { return }
-  parent = node.parent else return
+  parent = node.parent else panic("a movable choice is in a menu")
   @move(id, none)
   @close_if_empty(parent)
 }

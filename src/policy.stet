@@ -150,8 +150,7 @@ pub fn Policy.key_limit(self, under: [Text]) -> KeyLimit {
   claim result == allowed_keys(self, under)
 
   heading = under.last() else return @max_keys
-  item = @catalog.items.get(heading) else return @max_keys
-  if item.kind is :heading(some(own_limit)) { own_limit } else { @max_keys }
+  if @catalog.item(heading).kind is :heading(some(own_limit)) { own_limit } else { @max_keys }
 }
 
 pub fn find_breach(policy: Policy, menu: [Choice]) -> Breach? {
