@@ -26,5 +26,12 @@ diff "$here/small_bank.out" out
 expect_exit 2 "$PROGRAM" missing.json calls.csv
 expect_text err 'missing.json: no such file or folder'
 
+expect_exit 3 sh -c '"$@" > /dev/full' - "$PROGRAM" "$here/small_bank.json" calls.csv
+expect_text err 'the output is incomplete'
+
+# The pipe's only reader is closed before the program starts.
+mkfifo pipe
+expect_exit 141 sh -c 'exec 3<> pipe 4> pipe 3<&-; "$@" >&4' - "$PROGRAM" "$here/small_bank.json" calls.csv
+
 expect_exit 0 "$PROGRAM" --help
 expect_text out usage
