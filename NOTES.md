@@ -11,6 +11,11 @@
   to be. Otherwise "Cards" could end up under "Credit cards".
 - **What does a reserved key reserve?** Either one meaning in every menu, such as 0 for an agent, or
   one choice's key in its menu, such as the 9 that's printed on the back of a card. Both are offered.
+  A reserved heading keeps its key and its prompt, but its choices may move out unless they're
+  reserved too. The alternative is to freeze all that's under it.
+- **Does it have to be the best menu?** It's taken to be the best that a search finds in seconds. On
+  a bank that only just fits, that's sometimes over 10% slower than the best, and rarely there's no
+  menu though one exists. An exact search would settle both, but could take very long.
 
 ## Rules that must always hold
 1. I can reach every destination, and in exactly one way.
@@ -22,7 +27,8 @@
 
 ## Other rules that a user would notice
 - The same files always give the same menu.
-- A heading is used at most once, and never with nothing under it. One that doesn't help is dropped.
+- A heading is used at most once, and never with nothing under it. One that only costs time is
+  dropped, unless it's reserved. One that makes no difference, as with no calls under it, is kept.
 - Keys are given out in the order 1 to 9, 0, * and #, around the reserved ones. A reserved choice is
   announced wherever it's best, so its key may be heard out of order.
 - A heading's own `max_keys` replaces the general one in its menu alone, and may be higher.
