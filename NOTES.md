@@ -1,21 +1,8 @@
 # Notes
 
 ## Open questions
-- **The old Go module wasn't supplied.** legacy/ is written from SPEC.md's description of it. If the
-  real one counts listening time differently, the waits in src/menu.stet have to follow it.
-- **Which are "both average waits"?** They're taken to be those of the menu as it's supplied and of
-  the new menu. "Never increases" and "take longer" compare the same two.
-- **What if the current menu already breaks a limit or an approval?** The new one has to keep them
-  all, and still be no slower. If no such menu is found, none is printed.
-- **May a heading go under another heading?** Only if it's approved for that, as a destination has
-  to be. Otherwise "Cards" could end up under "Credit cards".
-- **What does a reserved key reserve?** Either one meaning in every menu, such as 0 for an agent, or
-  one choice's key in its menu, such as the 9 that's printed on the back of a card. Both are offered.
-  A reserved heading keeps its key and its prompt, but its choices may move out unless they're
-  reserved too. The alternative is to freeze all that's under it.
-- **Does it have to be the best menu?** It's taken to be the best that a search finds in seconds. On
-  a bank that only just fits, that's sometimes over 10% slower than the best, and rarely there's no
-  menu though one exists. An exact search would settle both, but could take very long.
+- **May `--save` name the calls file?** Nothing forbids it, so the calls are replaced by the menu, as
+  any other file would be. The alternative is to refuse that with exit code 2.
 
 ## Rules that must always hold
 1. I can reach every destination, and in exactly one way.
@@ -24,15 +11,26 @@
 4. A reserved key does what it did before.
 5. Together, the supplied calls never spend longer listening than they did.
 6. The report tells me the true waits, and names every destination that got slower.
+7. With `--relearn`, the keys that I remember never put me through to another destination, and no
+   more than the allowed share of calls has new keys to learn.
+8. The report names every destination whose keys changed, and truly says where its old keys lead.
+9. A saved file is accepted by the next run, and holds exactly the printed menu under the same rules.
 
 ## Other rules that a user would notice
-- The same files always give the same menu.
+- The same files and options always give the same menu. It's the best that a search finds in seconds.
+- Listening time is counted as in legacy/, which was written from SPEC.md's words.
+- The two average waits, "never increases" and "take longer" all compare the menu as it's supplied
+  with the new one.
+- If the current menu breaks a limit or an approval, the new one has to keep them all, and still be
+  no slower. If no such menu is found, none is printed.
+- A heading may only go under another that's approved for it.
 - A heading is used at most once, and never with nothing under it. One that only costs time is
   dropped, unless it's reserved. One that makes no difference, as with no calls under it, is kept.
-- Keys are given out in the order 1 to 9, 0, * and #, around the reserved ones. A reserved choice is
-  announced wherever it's best, so its key may be heard out of order.
+- Without `--relearn`, keys are given out in the order 1 to 9, 0, * and #, around the reserved ones.
+  A reserved choice is announced wherever it's best, so its key may be heard out of order.
 - A heading's own `max_keys` replaces the general one in its menu alone, and may be higher.
-- A reserved choice's headings have to be reserved too. What's under a reserved heading may change.
+- A reserved choice's headings have to be reserved too. A reserved heading keeps its key and its
+  prompt, but its choices may move out unless they're reserved too.
 - The keys that are reserved in every menu aren't destinations, and have no calls or wait.
 - Where a move saves no time, the search prefers to leave a choice under its current heading.
 - The current menu has to offer every destination once, with no clashing keys and no empty heading.
@@ -46,3 +44,18 @@
   it gets slower.
 - A calls file with no calls is refused, as is one whose total time could overflow 64 bits.
 - Averages are rounded to the nearest millisecond, and halves go up.
+- A destination's route is the keys pressed for it. The report ends with each destination whose route
+  changed, even with no calls, and their share of the calls, rounded up. Old keys reach the first
+  destination on their way, or the menu where they run out, or nothing at a key that isn't offered.
+- With `--relearn PERCENT`, a whole number from 0 to 100:
+  - The destinations whose routes change have at most that share of the calls, counted exactly. So
+    one with no calls may move even at 0. A repair of the current menu counts toward the share.
+  - A choice that stays in its menu keeps its key. A heading's menu is the same wherever it moves.
+  - A key that a choice leaves is retired for this run. It isn't announced, and doesn't count toward
+    the limit on keys.
+  - Choices new to a menu take, as they're announced, the first keys that are neither reserved nor
+    in that menu today. When those run out, nothing more moves in.
+  - Each menu is announced in its quickest order, and the answer is never slower than just
+    reordering a current menu that keeps the rules.
+- `--save FILE` writes the menu file again, with the new menu as the current one and no record of
+  retired keys. It's written after the report, whole or not at all, and not by a run that fails.
