@@ -5,6 +5,14 @@ import ./samples { bank_csv, bank_json }
 
 const bank_report: Str = embed "../test/small_bank.out"
 
+// A bank whose regular callers would lose most of their keys to its quickest menu.
+const regulars_json: Str = embed "../test/stages/bank.json"
+
+const regulars_csv =
+  "destination,calls\nloans,8\ntravel,2\nstatements,10\nbalance,100\npayments,50\nlost card,30\n"
+
+const regulars_report: Str = embed "../test/stages/bank.out"
+
 with Env = FakeEnv.new(),
   Fs, Disk = FakeDisk.new(),
   Log = FakeLog.new(),
@@ -26,6 +34,11 @@ test "it prints the script, both averages and the slower destinations" {
   expect Stdout.out == bank_report
 }
 
+test "the report ends with the keys that change, and where the old ones lead" {
+  expect run_on(regulars_json, regulars_csv) == 0
+  expect Stdout.out == regulars_report
+}
+
 test "a menu that can't be bettered is printed as it is" {
   expect run_on(bank_json, "destination,calls\nloans,1\n") == 0
   expect Stdout.out.starts_with("Main menu\n  For loans, press 1.")
@@ -36,6 +49,8 @@ test "a menu that can't be bettered is printed as it is" {
       No quicker menu was found, so it's unchanged.
 
     No destination takes longer to reach.
+
+    No destination's keys change.
 
     """)
 }

@@ -36,6 +36,8 @@ pub fn Item.calls(self) -> Size {
   if @kind is :destination(calls) { calls } else { 0 }
 }
 
+pub fn Catalog.calls(self) -> Int { @items.values().sum(item => item.calls()) }
+
 // Returns true if a caller who is going to `goal` passes through the menu that has this choice.
 pub fn Choice.is_on_the_way_to(self, goal: Choice) -> Bool {
   @under.size <= goal.under.size and goal.under[..@under.size] == @under

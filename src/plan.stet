@@ -3,6 +3,7 @@
 import ./input { Input }
 import ./menu { Catalog, Choice, exact_total, exact_wait, total_ms, wait_ms }
 import ./policy { Breach, Policy, find_breach, keeps_rules }
+import ./route { Arrival, Route, dial, route_to }
 
 pub type Plan {
   pub readonly policy: Policy,
@@ -104,4 +105,22 @@ pub fn Plan.delays(self) -> List<Delay> {
   }
 
   delays
+}
+
+// A destination whose route isn't what it is today.
+pub data KeyChange { name: Text, current: Route, new: Route, old_keys_reach: Arrival }
+
+pub fn Plan.key_changes(self) -> List<KeyChange> {
+  var changes = List<KeyChange>()
+  for name, item in @policy.catalog.items {
+    if item.kind is :heading(_) { continue }
+    current = route_to(@current, name)
+    new = route_to(@menu, name)
+    if new != current {
+      old_keys_reach = dial(@policy.catalog, @menu, current)
+      changes.push(KeyChange { name, current, new, old_keys_reach })
+    }
+  }
+
+  changes
 }

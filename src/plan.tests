@@ -24,6 +24,41 @@ test "a quicker menu is taken, and its slower destinations are listed" {
   ]
 }
 
+test "each destination whose route changed is listed, with where its old keys lead" {
+  expect Plan.choose(bank(), none).key_changes().is_empty()
+  expect Plan.choose(
+    bank(),
+    outline(["1 balance", "2 lost", "4 more", "1 more/loans", "2 more/pin"]),
+  )
+      .key_changes()
+      .map(change => (change.name, change.old_keys_reach))
+    == [
+      ("loans", :destination("balance")),
+      ("pin", :destination("lost")),
+      ("lost", :destination("lost")),
+      ("balance", :nothing),
+    ]
+}
+
+test "a route is only its keys, so a destination that has them under another heading isn't listed" {
+  plan =
+    Plan.choose(bank(), outline(["3 balance", "1 lost", "2 more", "1 more/pin", "2 more/loans"]))
+  expect plan.key_changes() == [
+    KeyChange {
+      name: "loans",
+      current: ["1"],
+      new: ["2", "2"],
+      old_keys_reach: :destination("lost"),
+    },
+    KeyChange {
+      name: "lost",
+      current: ["2", "2"],
+      new: ["1"],
+      old_keys_reach: :destination("loans"),
+    },
+  ]
+}
+
 test "the current menu stays unless the proposal saves time" {
   roomy = Input { ..bank(), policy: Policy { ..bank_policy(), max_keys: 5 } }
   plan = Plan.choose(roomy, each(some(slower()), some(renumbered()), none))

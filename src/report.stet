@@ -1,8 +1,10 @@
-// Writes the menu script, the two average waits and the destinations that take longer to reach.
+// Writes the menu script, the two average waits, the destinations that take longer to reach and
+// those whose keys change.
 import unicode
 import ./menu { exact_total }
 import ./plan { Plan }
-import ./script { Announcement, Page, Route }
+import ./route { Route }
+import ./script { Announcement, Page }
 
 // The time that all the supplied calls spend listening.
 pub data Totals { current_ms: Int, new_ms: Int }
@@ -11,9 +13,8 @@ pub fn write(plan: Plan, totals: Totals) -> Text {
   proved require totals.current_ms == exact_total(plan.policy.catalog, plan.current)
   proved require totals.new_ms == exact_total(plan.policy.catalog, plan.menu)
 
-  sections =
-    script.pages(plan).map(page => page_text(page)) + [averages(plan, totals), delays(plan)]
-  sections.join("\n")
+  pages = script.pages(plan).map(page => page_text(page))
+  (pages + [averages(plan, totals), delays(plan), key_changes(plan)]).join("\n")
 }
 
 // Lists what one menu says, beside where each key leads.
@@ -31,10 +32,12 @@ fn cells(said: Announcement) -> List<Text> {
   }
 }
 
-fn label(route: Route) -> Text { "Menu {route.join("-")}" }
+fn label(route: Route) -> Text { "Menu {keys(route)}" }
+
+fn keys(route: Route) -> Text { route.join("-") }
 
 fn averages(plan: Plan, totals: Totals) -> Text {
-  calls = plan.policy.catalog.items.values().sum(item => item.calls())
+  calls = plan.policy.catalog.calls()
   rows: List<List<Text>> = [
     ["Current menu", seconds(average_ms(totals.current_ms, calls))],
     ["New menu", seconds(average_ms(totals.new_ms, calls))],
@@ -71,6 +74,36 @@ fn delays(plan: Plan) -> Text {
   "Destinations that take longer to reach\n" + indented_table(rows, [:left, :right, :right, :right])
 }
 
+fn key_changes(plan: Plan) -> Text {
+  changes = plan.key_changes()
+  if changes.is_empty() { return "No destination's keys change.\n" }
+
+  var rows: List<List<Text>> = [["Destination", "Calls", "Current", "New", "Old keys reach"]]
+  var changed = 0
+  for change in changes {
+    calls = plan.policy.catalog.item(change.name).calls()
+    reached: Text = match change.old_keys_reach {
+      :destination(name) => "-> {name}"
+      :in_menu => "-> {label(change.current)}"
+      :nothing => "nothing"
+    }
+
+    rows.push([change.name, calls.with_commas(), keys(change.current), keys(change.new), reached])
+    changed += calls
+  }
+
+  all = plan.policy.catalog.calls()
+  share = "{changed.with_commas()} of {all.with_noun("call")} ({percent(changed, all)}%)"
+  "Keys change for {share}\n{indented_table(rows, [:left, :right])}"
+}
+
+fn percent(part: Int, whole: Int) -> Int {
+  // It's rounded up.
+  claim if whole > 0 { (result - 1) * whole < 100 * part <= result * whole }
+
+  part.mul_div(100, whole, :ceiling) else panic("input with no calls is refused")
+}
+
 fn seconds(ms: Int) -> Text { "{ms / 1000}.{(ms % 1000).zero_pad(3)} s" }
 
 fn indented_table(rows: [List<Text>], alignments: [unicode.Align]) -> Text {
@@ -79,4 +112,5 @@ fn indented_table(rows: [List<Text>], alignments: [unicode.Align]) -> Text {
 
 expect label(["2", "*"]) == "Menu 2-*"
 expect average_ms(5, 2) == 3 and average_ms(4, 3) == 1
+expect percent(40, 99) == 41 and percent(110, 200) == 55 and percent(0, 7) == 0
 expect seconds(12_005) == "12.005 s"

@@ -2,26 +2,15 @@
 import ./menu { Choice, Key }
 import ./plan { Plan }
 import ./policy { Policy, keeps_rules, keys_lead_to, names_heading }
-
-// A page is known by its route, which is the keys that a caller presses to reach it.
-pub type Route = List<Key>
+import ./route { Route, leads_through, route_through }
 
 // Where a key leads. A key that's reserved in every menu leads out of the script.
 pub type Target = destination(Text) | page(Route) | outside
 
 pub data Announcement { prompt: Text, key: Key, target: Target }
 
-// The main menu has no heading, and its route is empty.
+// A page is known by its route. The main menu has no heading, and its route is empty.
 pub data Page { heading: Text?, route: Route, announcements: List<Announcement> }
-
-// The route has the key of each of these headings.
-spec fn leads_through(menu: [Choice], route: [Key], headings: [Text]) -> Bool {
-  route.size == headings.size and every level in 0..headings.size {
-    any choice in menu {
-      choice.name == headings[level] and choice.key == route[level]
-    }
-  }
-}
 
 // A choice is announced with its own prompt and its own key, and that key leads to it.
 spec fn announces(policy: Policy, menu: [Choice], said: Announcement, choice: Choice) -> Bool {
@@ -86,16 +75,6 @@ fn announce(plan: Plan, choice: Choice) -> Announcement {
   }
 
   Announcement { prompt: plan.policy.catalog.item(choice.name).prompt, key: choice.key, target }
-}
-
-fn route_through(menu: [Choice], headings: [Text]) -> Route {
-  claim leads_through(menu, result, headings)
-
-  headings.map(name => {
-    heading = menu.first_where(choice => choice.name == name)
-      else panic("a heading above a choice is offered")
-    heading.key
-  })
 }
 
 // Nobody is sent to the wrong page, since no two headings have the same route.

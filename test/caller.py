@@ -46,6 +46,22 @@ def waits(bank, menu):
     return {stop.choice["name"]: stop.wait_ms for stop in dial(entries(bank), menu) if "menu" not in stop.choice}
 
 
+def routes(bank, menu):
+    return {stop.choice["name"]: stop.pressed for stop in dial(entries(bank), menu) if "menu" not in stop.choice}
+
+
+def reached_by(menu, keys):
+    """Says where these keys lead, in the report's words."""
+    for key in keys:
+        choice = next((choice for choice in menu if choice["key"] == key), None)
+        if not choice:
+            return "nothing"
+        if "menu" not in choice:
+            return f"-> {choice['name']}"
+        menu = choice["menu"]
+    return "-> Menu " + "-".join(keys)
+
+
 def total_ms(bank, rows, menu):
     wait_ms = waits(bank, menu)
     return sum(count * wait_ms[name] for name, count in rows)
@@ -120,7 +136,7 @@ def without_marks(menu):
 
 def check_report(bank, rows, report):
     """Checks each rule and each figure against what a caller hears, and returns the new menu."""
-    *script, averages, delays = [section.splitlines() for section in report.split("\n\n")]
+    *script, averages, delays, key_changes = [section.splitlines() for section in report.split("\n\n")]
     menu = read_script(bank, script)
     assert not breaches(bank, menu), breaches(bank, menu)
 
@@ -133,8 +149,9 @@ def check_report(bank, rows, report):
     for name, count in rows:
         calls[name] += count
     count = sum(calls.values())
+    all_calls = f"{count:,} {'call' if count == 1 else 'calls'}"
     assert cells(averages) == [
-        [f"Average wait over {count:,} {'call' if count == 1 else 'calls'}"],
+        [f"Average wait over {all_calls}"],
         ["Current menu", seconds((2 * before_ms + count) // (2 * count))],
         ["New menu", seconds((2 * after_ms + count) // (2 * count))],
     ] + [["No quicker menu was found, so it's unchanged."]] * is_unchanged, averages
@@ -147,6 +164,17 @@ def check_report(bank, rows, report):
     ]
     table = [["Destinations that take longer to reach"], ["Destination", "Calls", "Current", "New"], *slower]
     assert cells(delays) == (table if slower else [["No destination takes longer to reach."]]), delays
+
+    old, new = routes(bank, bank["menu"]), routes(bank, menu)
+    changed = [entry["name"] for entry in bank["destinations"] if old[entry["name"]] != new[entry["name"]]]
+    changed_calls = sum(calls[name] for name in changed)
+    table = [
+        [f"Keys change for {changed_calls:,} of {all_calls} ({-(-100 * changed_calls // count)}%)"],
+        ["Destination", "Calls", "Current", "New", "Old keys reach"],
+        *([name, f"{calls[name]:,}", "-".join(old[name]), "-".join(new[name]), reached_by(menu, old[name])]
+          for name in changed),
+    ]
+    assert cells(key_changes) == (table if changed else [["No destination's keys change."]]), key_changes
     return menu
 
 

@@ -75,6 +75,12 @@ def features(bank, menu):
     if caller.without_marks(menu) == caller.without_marks(bank["menu"]):
         yield "no change"
 
+    new_routes = caller.routes(bank, menu)
+    for name, route in caller.routes(bank, bank["menu"]).items():
+        if route != new_routes[name]:
+            known = {"nothing": "nothing", f"-> {name}": "their own", "-> Menu " + "-".join(route): "a menu"}
+            yield "old keys that reach " + known.get(caller.reached_by(menu, route), "another destination")
+
     items = caller.entries(bank)
     reserved = {stop.choice["name"] for stop in caller.dial(items, bank["menu"]) if "reserved" in stop.choice}
     for choice, under, pressed, _ in caller.dial(items, menu):
@@ -101,4 +107,4 @@ for seed in range(200):
         error.add_note(f"seed {seed}")
         raise
 
-assert len(seen) == 11 and min(seen.values()) >= 3, seen
+assert len(seen) == 15 and min(seen.values()) >= 3, seen
