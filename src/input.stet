@@ -4,10 +4,12 @@ import json { Json }
 import unicode
 import ./menu { Catalog, Choice, Item, Key, KeyLimit, Kind, keypad }
 import ./policy { Policy, ReservedKey, find_defect, is_usable }
+import ./relearn { Percent }
 
 // The rules and the calls, and the menu that's in use today. That menu is usable, but it may break
-// a limit or an approval, since those can be newer than it is.
-pub data Input { policy: Policy, current: List<Choice> }
+// a limit or an approval, since those can be newer than it is. `relearn` is the option of that
+// name.
+pub data Input { policy: Policy, current: List<Choice>, relearn: Percent? = none }
 
 pub data BadInput { message: Text }
 

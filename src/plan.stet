@@ -3,11 +3,13 @@
 import ./input { Input }
 import ./menu { Catalog, Choice, exact_total, exact_wait, total_ms, wait_ms }
 import ./policy { Breach, Policy, find_breach, keeps_rules }
+import ./relearn { Percent, is_easy_to_follow }
 import ./route { Arrival, Route, dial, route_to }
 
 pub type Plan {
   pub readonly policy: Policy,
   pub readonly current: List<Choice>,
+  pub readonly relearn: Percent?,
   pub readonly menu: List<Choice>,
 }
   claim keeps_rules(@policy, @menu)
@@ -43,21 +45,25 @@ pub fn Plan.choose(input: Input, proposal: List<Choice>?) -> Plan {
     succeeds and result.menu == menu
   }
 
-  Input { policy, current } = input
+  Input { policy, current, relearn } = input
   current_breach = find_breach(policy, current)
   if proposal is some(menu) {
     if find_breach(policy, menu) is some(breach) {
       panic("the search broke a rule: {breach.message()}")
     }
 
+    if relearn is some(percent) and not is_easy_to_follow(policy.catalog, current, menu, percent) {
+      panic("the search broke a rule of --relearn")
+    }
+
     saved_ms = total_ms(policy.catalog, current) - total_ms(policy.catalog, menu)
     if saved_ms > 0 or (saved_ms == 0 and current_breach is not none) {
-      return Plan { policy, current, menu }
+      return Plan { policy, current, relearn, menu }
     }
   }
 
   if current_breach is some(breach) { fail NoMenu { breach } }
-  Plan { policy, current, menu: current }
+  Plan { policy, current, relearn, menu: current }
 }
 
 // A destination that takes longer to reach than it does today.

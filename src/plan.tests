@@ -84,3 +84,17 @@ test "a proposal that breaks a rule is never taken, however quick it is" {
     ..,
   }
 }
+
+test "nor is one that reuses a key or changes too many, if relearning is limited" {
+  promoted = outline(["3 balance", "4 lost", "2 cards", "1 cards/pin", "1 loans"])
+  roomy = Input { ..bank(), policy: Policy { ..bank_policy(), max_keys: 5 } }
+  expect Plan.choose(Input { ..roomy, relearn: 15 }, promoted).menu == promoted
+
+  sim.allow_panics(2)
+  expect tasks.isolated(
+    () => Plan.choose(Input { ..roomy, relearn: 14 }, promoted)
+  ) fails tasks.StopReport { reason: :panic, .. }
+  expect tasks.isolated(
+    () => Plan.choose(Input { ..roomy, relearn: 100 }, quicker())
+  ) fails tasks.StopReport { reason: :panic, .. }
+}
