@@ -5,6 +5,7 @@
 // things move.
 import ./menu { Choice, Key, keypad }
 import ./policy { Policy }
+import ./relearn { Percent, allowed_calls }
 
 // A position in `nodes`. The ids follow the current menu's order, so ties keep that order.
 pub type Id = Size
@@ -16,32 +17,46 @@ pub data Node {
   calls: Int = 0,     // For a heading, these are the calls to all that's under it.
   room: Int? = none,  // How many choices its menu may have. A destination has no menu.
   approved: List<Id> = [],
-  reserved_key: Key? = none,
-  home: Id? = none,    // Its parent in the current menu.
-  parent: Id? = none,  // A heading that isn't in use has none.
+  is_reserved: Bool = false,
+  home_key: Key? = none,       // The key that it has to keep while it's in its current menu.
+  free_keys: List<Text> = [],  // The keys for its menu's other choices, in the order they're given.
+  free_keys_taken: Int = 0,
+  kept_calls: Int = 0,  // Those of its calls whose way from here on is the same as today.
+  home: Id? = none,     // Its parent in the current menu.
+  parent: Id? = none,   // A heading that isn't in use has none.
   children: List<Id> = [],
 }
 
 // Lower is better, and an earlier field outweighs a later one.
 pub data Score {
-  breaches: Int = 0,  // Choices that their menus have no room for, and empty reserved headings.
+  breaches: Int = 0,   // Choices that have no room or no key, and empty reserved headings.
+  overspent: Int = 0,  // Calls that have new keys to learn, beyond those that may.
   time_ms: Int = 0,
   moved: Int = 0,  // This keeps things where callers know them, unless a move saves time.
 }
 
 Score is Ordered
 
+pub fn Score.keeps_rules(self) -> Bool { @breaches == 0 and @overspent == 0 }
+
 pub type Layout {
   pub readonly nodes: List<Node>,
   pub readonly score: Score = Score {},
   max_depth: Size,
+  min_kept_calls: Int,            // How many calls have to keep their routes.
   journal: List<(Id, Id?)> = [],  // The moves since `keep`, each with the parent that it left.
 }
 
 // Returns the current menu's layout, but with each choice that's too deep or under the wrong
 // heading promoted until it isn't. Returns none if that would move a reserved choice.
-pub fn Layout.of_current(policy: Policy, current: [Choice]) -> Layout? {
-  var layout = Layout { nodes: unplaced_nodes(policy, current), max_depth: policy.max_depth }
+pub fn Layout.of_current(policy: Policy, current: [Choice], relearn: Percent? = none) -> Layout? {
+  var layout = Layout {
+    nodes: unplaced_nodes(policy, current, relearn is not none),
+    max_depth: policy.max_depth,
+    min_kept_calls: policy.catalog.calls() - allowed_calls(policy.catalog, relearn else 100),
+  }
+
+  layout.score.overspent = layout.min_kept_calls
   for node in layout.nodes {
     layout.score.breaches += node.breaches()
     layout.score.moved += node.moved()
@@ -50,7 +65,7 @@ pub fn Layout.of_current(policy: Policy, current: [Choice]) -> Layout? {
   for id in 1..=current.size {
     var menu = layout.nodes[id].home else panic("the current menu's ids come first")
     while not layout.fits(id, menu) {
-      if layout.nodes[id].reserved_key is not none { return none }
+      if layout.nodes[id].is_reserved { return none }
       menu = layout.nodes[menu].parent else panic("anything fits in the main menu")
     }
 
@@ -62,13 +77,14 @@ pub fn Layout.of_current(policy: Policy, current: [Choice]) -> Layout? {
   layout
 }
 
-fn unplaced_nodes(policy: Policy, current: [Choice]) -> List<Node> {
+fn unplaced_nodes(policy: Policy, current: [Choice], keeps_keys: Bool) -> List<Node> {
   var ids = Map<Text, Id>()
   for name in current.map(choice => "{choice.name}") + policy.catalog.items.keys() {
     if not ids.has(name) { ids[name] = ids.size + 1 }
   }
 
-  var nodes: List<Node> = [Node { room: room_under(policy, []) }]
+  free_keys = keypad.filter(key => not policy.reserved_keys.any(each => each.key == key))
+  var nodes: List<Node> = [Node { room: room_under(policy, []), free_keys }]
   for name, _ in ids {
     item = policy.catalog.item(name)
     nodes.push(Node {
@@ -77,13 +93,20 @@ fn unplaced_nodes(policy: Policy, current: [Choice]) -> List<Node> {
       calls: item.calls(),
       room: if item.kind is :heading(_) { room_under(policy, [name]) } else { none },
       approved: item.approved_under.map(heading => id_of(ids, heading)),
+      free_keys: if item.kind is :heading(_) { free_keys } else { [] },
+      kept_calls: item.calls(),
     })
   }
 
   for choice in current {
+    home = if choice.under.last() is some(heading) { id_of(ids, heading) } else { main_menu }
     edit node = nodes[id_of(ids, choice.name)]
-    node.home = if choice.under.last() is some(heading) { id_of(ids, heading) } else { main_menu }
-    if policy.reserved_choices.has(choice) { node.reserved_key = choice.key }
+    node.home = home
+    node.is_reserved = policy.reserved_choices.has(choice)
+    if node.is_reserved or keeps_keys {
+      node.home_key = choice.key
+      nodes[home].free_keys.retain(key => key != choice.key)
+    }
   }
 
   nodes
@@ -95,16 +118,19 @@ fn room_under(policy: Policy, under: [Text]) -> Int {
   max(policy.key_limit(under) - policy.reserved_keys.size, 0)
 }
 
-pub fn Node.has_room(self) -> Bool { @room is some(room) and @children.size < room }
-
-// Returns how many of its choices a menu has no room for.
-pub fn Node.excess(self) -> Int { max(@children.size - (@room else 0), 0) }
-
-fn Node.is_empty_reserved_heading(self) -> Bool {
-  @room is not none and @children.is_empty() and @reserved_key is not none
+// Returns how many of its choices a menu has no room or no key for.
+pub fn Node.excess(self) -> Int {
+  max(max(@children.size - (@room else 0), @free_keys_taken - @free_keys.size), 0)
 }
 
-pub fn Node.is_movable(self) -> Bool { @parent is not none and @reserved_key is none }
+// Returns true if it has a key of its own in this menu, and so needs none of the free ones.
+pub fn Node.has_key_in(self, menu: Id) -> Bool { @home_key is not none and @home == menu }
+
+fn Node.is_empty_reserved_heading(self) -> Bool {
+  @room is not none and @children.is_empty() and @is_reserved
+}
+
+pub fn Node.is_movable(self) -> Bool { @parent is not none and not @is_reserved }
 
 // Returns true if `self` belongs earlier in a menu than `other`.
 pub fn Node.is_ahead_of(self, other: Node) -> Bool {
@@ -121,6 +147,16 @@ fn Node.moved(self) -> Int {
 
 pub fn Layout.is_open(self, menu: Id) -> Bool {
   menu == main_menu or @nodes[menu].parent is not none
+}
+
+// Returns true if a menu can take `id` without anything leaving it.
+pub fn Layout.has_room_for(self, id: Id, menu: Id) -> Bool {
+  node = @nodes[menu]
+  node.children.size < (node.room else 0) and @has_key_for(id, menu)
+}
+
+pub fn Layout.has_key_for(self, id: Id, menu: Id) -> Bool {
+  @nodes[id].has_key_in(menu) or @nodes[menu].free_keys_taken < @nodes[menu].free_keys.size
 }
 
 // Returns true if the approvals and the limit on depth let `id`, with all that's under it, go in an
@@ -197,17 +233,21 @@ fn Layout.set_parent(edit self, id: Id, menu: Id?) {
     @score.time_ms -= @time_added_by(id)
     @score.breaches -= @nodes[left].breaches()
     @nodes[left].children.retain(child => child != id)
+    if not @nodes[id].has_key_in(left) { @nodes[left].free_keys_taken -= 1 }
     @score.breaches += @nodes[left].breaches()
     @add_calls(left, -@nodes[id].calls)
+    @add_kept_calls(id, -@nodes[id].kept_calls)
   }
 
   @nodes[id].parent = menu
   if menu is some(joined) {
     @score.breaches -= @nodes[joined].breaches()
     @nodes[joined].children.push(id)
+    if not @nodes[id].has_key_in(joined) { @nodes[joined].free_keys_taken += 1 }
     @score.breaches += @nodes[joined].breaches()
     @score.time_ms += @time_added_by(id)
     @add_calls(joined, @nodes[id].calls)
+    @add_kept_calls(id, @nodes[id].kept_calls)
   }
 
   @score.moved += @nodes[id].moved()
@@ -224,6 +264,20 @@ fn Layout.add_calls(edit self, menu: Id, calls: Int) {
   }
 }
 
+// Adds kept calls to the menus above a choice, as far up as each choice is where it is today. Since
+// no key changes its meaning, those that get to the main menu are the calls that keep their routes.
+fn Layout.add_kept_calls(edit self, id: Id, calls: Int) {
+  if @min_kept_calls == 0 { return }
+
+  var choice = id
+  while @nodes[choice].parent is some(above) and @nodes[choice].home == above {
+    @nodes[above].kept_calls += calls
+    choice = above
+  }
+
+  @score.overspent = max(@min_kept_calls - @nodes[main_menu].kept_calls, 0)
+}
+
 // Returns the listening time that a choice adds to its own menu. Of each two choices, the callers
 // of the later one hear the earlier one, and the best order makes that the cheaper way round. A
 // choice that's paired with itself gives the time that its own callers spend on it.
@@ -236,30 +290,24 @@ fn Layout.time_added_by(self, id: Id) -> Int {
 }
 
 // Puts each menu in its best order, and gives out the keys.
-pub fn Layout.outline(self, policy: Policy) -> List<Choice> {
+pub fn Layout.outline(self) -> List<Choice> {
   require @score.breaches == 0
 
   var outline = List<Choice>()
-  @add_menu(policy, main_menu, [], edit outline)
+  @add_menu(main_menu, [], edit outline)
   outline
 }
 
-fn Layout.add_menu(self, policy: Policy, menu: Id, under: [Text], edit outline: List<Choice>) {
+fn Layout.add_menu(self, menu: Id, under: [Text], edit outline: List<Choice>) {
   var order = @nodes[menu].children.sorted()
   order.sort_with((a, b) => @nodes[a].is_ahead_of(@nodes[b]))
 
-  var free_keys = keypad.reversed()
-  free_keys.retain(key => {
-    not policy.reserved_keys.any(reserved => reserved.key == key)
-      and not order.any(id => @nodes[id].reserved_key == key)
-  })
-
+  var free_keys = @nodes[menu].free_keys.reversed()
   for id in order {
     node = @nodes[id]
-    key = node.reserved_key
-      else free_keys.pop()
+    key = (if node.has_key_in(menu) { node.home_key } else { free_keys.pop() })
       else panic("a menu within its limit has keys enough")
     outline.push(Choice { name: node.name, key, under: copy under })
-    @add_menu(policy, id, under + [node.name], edit outline)
+    @add_menu(id, under + [node.name], edit outline)
   }
 }

@@ -1,5 +1,6 @@
 import ./menu { total_ms }
 import ./policy { ReservedKey, keeps_rules, find_breach }
+import ./relearn { is_easy_to_follow }
 import ./samples { bank_menu, bank_policy, destination, outline }
 
 fn bank_layout(policy: Policy) -> Layout {
@@ -9,7 +10,7 @@ fn bank_layout(policy: Policy) -> Layout {
 test "each menu goes by calls for each second, so a short prompt can overtake a popular one" {
   var policy = bank_policy()
   policy.catalog.items["pin"] = destination(1, 5, ["cards"])
-  expect bank_layout(policy).outline(policy)
+  expect bank_layout(policy).outline()
     == outline(["1 balance", "2 cards", "1 cards/pin", "2 cards/lost", "3 loans"])
 }
 
@@ -20,13 +21,13 @@ test "keys are given out in order, around the reserved ones" {
     reserved_choices: outline(["1 loans"]),
   }
 
-  expect bank_layout(policy).outline(policy)
+  expect bank_layout(policy).outline()
     == outline(["3 balance", "4 cards", "1 cards/lost", "3 cards/pin", "1 loans"])
 }
 
 test "choices that are too deep are promoted, and their heading closes" {
   policy = Policy { ..bank_policy(), max_depth: 1, max_keys: 5 }
-  expect bank_layout(policy).outline(policy) == outline(["1 balance", "2 lost", "3 loans", "4 pin"])
+  expect bank_layout(policy).outline() == outline(["1 balance", "2 lost", "3 loans", "4 pin"])
   expect bank_layout(Policy { ..policy, max_keys: 3 }).score.breaches == 2
 }
 
@@ -38,6 +39,33 @@ test "a reserved choice is never promoted" {
   }
 
   expect Layout.of_current(policy, bank_menu()) is none
+}
+
+fn Layout.send(edit self, name: Str, heading: Str) {
+  id = @nodes.find_where(node => node.name == name) else panic("it's in the bank")
+  @move(id, @nodes.find_where(node => node.name == heading) else panic("so is its heading"))
+  @close_emptied()
+}
+
+test "with a limit on relearning, choices keep their keys, and a newcomer takes no retired one" {
+  var layout = try Layout.of_current(Policy { ..bank_policy(), max_keys: 5 }, bank_menu(), 100)
+  expect layout.outline()
+    == outline(["3 balance", "2 cards", "2 cards/lost", "1 cards/pin", "1 loans"])
+
+  layout.send("pin", "")
+  layout.send("lost", "")
+  expect layout.outline() == outline(["3 balance", "4 lost", "1 loans", "5 pin"])
+}
+
+test "a choice with no key left for it is a breach, though its menu has room" {
+  reserved_keys =
+    ["5", "6", "7", "8", "9", "0", "*", "#"].map(key => ReservedKey { key, prompt: "" })
+  policy = Policy { ..bank_policy(), max_keys: 12, reserved_keys }
+  var layout = try Layout.of_current(policy, bank_menu(), 100)
+  layout.send("pin", "")
+  expect layout.score.breaches == 0
+  layout.send("lost", "")
+  expect layout.score.breaches == 1 and layout.nodes[main_menu].children.size == 4
 }
 
 type SmallId = Size where it <= 6
@@ -54,9 +82,29 @@ test "after any moves, the score is the outline's time, and undo restores it" (
   }
 
   layout.close_emptied()
-  expect find_breach(policy, layout.outline(policy)) is none
-  expect layout.score.time_ms == total_ms(policy.catalog, layout.outline(policy))
+  expect find_breach(policy, layout.outline()) is none
+  expect layout.score.time_ms == total_ms(policy.catalog, layout.outline())
 
   layout.undo()
-  expect layout.score == start.score and layout.outline(policy) == start.outline(policy)
+  expect layout.score == start.score and layout.outline() == start.outline()
+}
+
+test "after any moves, the score is overspent just if too many routes have changed" (
+  moves: List<(SmallId, SmallId)>,
+  percent: Percent,
+) {
+  policy = Policy { ..bank_policy(), max_depth: 3, max_keys: 12 }
+  var layout = try Layout.of_current(policy, bank_menu(), percent)
+  start = layout.score
+  for (id, menu) in moves {
+    if id == main_menu or not layout.is_open(menu) or not layout.fits(id, menu) { continue }
+    layout.move(id, menu)
+  }
+
+  layout.close_emptied()
+  expect (layout.score.overspent == 0)
+    == is_easy_to_follow(policy.catalog, bank_menu(), layout.outline(), percent)
+
+  layout.undo()
+  expect layout.score == start
 }

@@ -20,7 +20,7 @@ pub fn fit_everything(take start: Layout, steps: Int, edit rng: Rng) -> Layout? 
   var layout = start, headings = List<Id>()
   for id in 1..layout.nodes.size {
     node = layout.nodes[id]
-    if node.room is not none and node.reserved_key is none { headings.push(id) }
+    if node.room is not none and not node.is_reserved { headings.push(id) }
   }
 
   var shortfall = place_destinations(edit layout)
@@ -107,6 +107,12 @@ fn is_loose(layout: Layout, id: Id) -> Bool {
   layout.nodes[id].room is none and layout.nodes[id].is_movable()
 }
 
+// Returns true if `id` could have the place of `other` in a menu. A retired key is no use to it.
+fn can_give_way(layout: Layout, other: Id, id: Id, menu: Id) -> Bool {
+  is_loose(layout, other)
+    and (layout.has_key_for(id, menu) or not layout.nodes[other].has_key_in(menu))
+}
+
 // Moves a destination to a menu that hasn't been tried. If they're all full, it takes the place of
 // another destination that can be moved in the same way.
 fn place(edit layout: Layout, id: Id, edit tried: List<Bool>) -> Bool {
@@ -114,9 +120,9 @@ fn place(edit layout: Layout, id: Id, edit tried: List<Bool>) -> Bool {
   menus.retain(menu => not tried[menu] and layout.is_open(menu) and layout.fits(id, menu))
   for menu in menus { tried[menu] = true }
 
-  found = menus.first_where(menu => layout.nodes[menu].has_room()) else menus.first_where(menu => {
+  found = menus.first_where(menu => layout.has_room_for(id, menu)) else menus.first_where(menu => {
     (copy layout.nodes[menu].children).any(
-      other => is_loose(layout, other) and place(edit layout, other, edit tried)
+      other => can_give_way(layout, other, id, menu) and place(edit layout, other, edit tried)
     )
   })
 

@@ -23,8 +23,7 @@ test "a destination gets its only place, though a chain of others have to make w
   policy = Policy { catalog: Catalog { items }, max_keys: 3, max_depth: 2 }
   current = outline(["1 A", "1 A/x", "2 B", "1 B/y", "3 C", "1 C/z", "4 w"])
   layout = try repaired(Input { policy, current }, 0)
-  expect layout.outline(policy)
-    == outline(["1 C", "1 C/y", "2 C/z", "2 A", "1 A/w", "3 B", "1 B/x"])
+  expect layout.outline() == outline(["1 C", "1 C/y", "2 C/z", "2 A", "1 A/w", "3 B", "1 B/x"])
 }
 
 test "on small banks, everything is fitted in if there's any way to" {
@@ -47,7 +46,7 @@ test "a repaired layout keeps the rules, and its score is its time" (seed: u64) 
   expect layout.nodes.all(node => node.excess() == 0)
   if layout.score.breaches > 0 { return }
 
-  menu = layout.outline(bank.policy)
+  menu = layout.outline()
   expect find_breach(bank.policy, menu) is none
   expect layout.score.time_ms == total_ms(bank.policy.catalog, menu)
 }
@@ -65,11 +64,11 @@ test "a destination leaves its menu if others can make way, and otherwise nothin
   var layout = try Layout.of_current(policy, outline(["1 w", "2 A", "1 A/x", "3 B", "1 B/y"]))
   w = try layout.nodes.find_where(node => node.name == "w")
   expect move_out(edit layout, w)
-  expect layout.outline(policy) == outline(["1 B", "1 B/x", "2 B/y", "2 A", "1 A/w"])
+  expect layout.outline() == outline(["1 B", "1 B/x", "2 B/y", "2 A", "1 A/w"])
 
   // Now the main menu has room for its two headings alone.
   full = Policy { ..policy, max_keys: 2 }
-  layout = try Layout.of_current(full, layout.outline(policy))
+  layout = try Layout.of_current(full, layout.outline())
   for id in 1..layout.nodes.size { expect not move_out(edit layout, id) }
   expect layout.mark() == 0
 }

@@ -21,7 +21,7 @@ const max_soft_breaches = 3       // A bank that's further from fitting isn't wo
 // Returns the best menu that was found, or none if none of them kept the rules. In each round,
 // `effort` changes are tried for each destination and heading.
 pub fn propose(input: Input, effort: Size = full_effort) -> List<Choice>? {
-  current = try Layout.of_current(input.policy, input.current)
+  current = try Layout.of_current(input.policy, input.current, input.relearn)
   var layout = copy current, rng = random.new(1)
   steps = effort * layout.nodes.size
   improve(edit layout, steps, :firm, edit rng)
@@ -35,7 +35,7 @@ pub fn propose(input: Input, effort: Size = full_effort) -> List<Choice>? {
     improve(edit layout, min(steps, effort * max_soft_choices), :soft, edit rng)
   }
 
-  if layout.score.breaches == 0 { layout.outline(input.policy) } else { none }
+  if layout.score.keeps_rules() { layout.outline() } else { none }
 }
 
 fn improve(edit layout: Layout, steps: Int, limits: Limits, edit rng: Rng) {
@@ -82,10 +82,12 @@ fn anneal(edit layout: Layout, steps: Int, first_temperature: F64, limits: Limit
   layout.undo()
 }
 
-// A change may cost some time, and the more so the hotter it is. It may never add a breach.
+// A change may cost some time, and the more so the hotter it is. It may never add a breach, or
+// overspend.
 fn is_accepted(before: Score, after: Score, temperature: F64, edit rng: Rng) -> Bool {
   if after <= before { return true }
-  if after.breaches > before.breaches or temperature == 0.0 { return false }
+  if after.breaches > before.breaches or after.overspent > before.overspent { return false }
+  if temperature == 0.0 { return false }
   rng.chance((F64(before.time_ms - after.time_ms) / temperature).exp())
 }
 
