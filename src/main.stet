@@ -1,4 +1,4 @@
-// shorter-menus MENU CALLS
+// shorter-menus MENU CALLS [--relearn PERCENT]
 //
 // Reads the two files, looks for a quicker menu and prints the report.
 import cli
@@ -9,16 +9,20 @@ import ./menu { Catalog, Choice }
 import ./old_module
 import ./plan { Plan }
 import ./policy { keeps_rules }
+import ./relearn { Percent }
 import ./report { Totals }
 import ./search
 
 // Regroups a telephone menu to cut the time that callers spend listening.
 data Options {
-  menu: cli.File,   // a JSON file with the current menu, its prompts and its rules
-  calls: cli.File,  // a CSV file with the columns destination and calls
+  menu: cli.File,     // a JSON file with the current menu, its prompts and its rules
+  calls: cli.File,    // a CSV file with the columns destination and calls
+  relearn: Percent?,  // keep callers' keys safe, and change them for at most this share of calls
 }
 
-Options is cli.Cli { menu as "MENU", calls as "CALLS" }
+Options is cli.Cli {
+  menu as "MENU", calls as "CALLS", relearn as "--relearn PERCENT"
+}
 
 table Problem | exit_code: u8 {
   no_menu     | 1
@@ -51,6 +55,7 @@ fn read_input(options: Options) -> Input {
   calls_csv = read_file(options.calls)
   var given = input.read_menu(menu_json) catch e { fail bad_file(options.menu, e) }
   given.add_calls(calls_csv) catch e { fail bad_file(options.calls, e) }
+  given.relearn = options.relearn
   given
 }
 
@@ -114,7 +119,9 @@ fn run(options: Options) {
 
   given = read_input(options)
   chosen = Plan.choose(given, search.propose(given)) catch e {
-    message = "{e.breach.message()}, and no menu was found that keeps the rules and is as quick"
+    limit = if given.relearn is some(percent) { " within --relearn {percent}" } else { "" }
+    message =
+      "{e.breach.message()}, and no menu was found{limit} that keeps the rules and is as quick"
     fail Failure { problem: :no_menu, message }
   }
 

@@ -12,16 +12,18 @@ const regulars_csv =
   "destination,calls\nloans,8\ntravel,2\nstatements,10\nbalance,100\npayments,50\nlost card,30\n"
 
 const regulars_report: Str = embed "../test/stages/bank.out"
+const regulars_54_report: Str = embed "../test/stages/bank_54.out"
+const regulars_55_report: Str = embed "../test/stages/bank_55.out"
 
 with Env = FakeEnv.new(),
   Fs, Disk = FakeDisk.new(),
   Log = FakeLog.new(),
   Stdout, Console = FakeStdout.new()
 
-fn run_on(menu_json: Str, calls_csv: Str) -> u8 {
+fn run_on(menu_json: Str, calls_csv: Str, options: [Str] = []) -> u8 {
   Fs.files["menu.json"] = copy menu_json.bytes
   Fs.files["calls.csv"] = copy calls_csv.bytes
-  Env.arguments = ["menu.json", "calls.csv"]
+  Env.arguments = ["menu.json", "calls.csv"] + options.map(option => "{option}")
   main()
 }
 
@@ -76,4 +78,46 @@ test "nothing is printed if the Go module counts differently" {
   OldModule.listening_ms.answer_next(7)
   expect run_on(bank_json, bank_csv) == 3
   expect_refusal("the Go module counts 7 ms of listening, where 1065000 ms was expected")
+}
+
+test "--relearn only reorders the menus, until it allows the calls that a better one needs" {
+  (percent, report) = each(("54", regulars_54_report), ("55", regulars_55_report))
+
+  expect run_on(regulars_json, regulars_csv, ["--relearn", percent]) == 0
+  expect Stdout.out == report
+}
+
+const branches_json: Str = embed "../test/stages/branches.json"
+const branches_report: Str = embed "../test/stages/branches_100.out"
+
+test "once a menu's free keys run out nothing more moves in, even at 100" {
+  calls = "destination,calls\nbranch 1,7\nbranch 2,6\nbranch 3,5\nbranch 4,4\nbranch 5,3\nbranch 6,2\nbranch 7,1\npin,42\nlimit,30\n"
+  expect run_on(branches_json, calls, ["--relearn", "100"]) == 0
+  expect Stdout.out == branches_report
+}
+
+const mortgages_json: Str = embed "../test/stages/mortgages.json"
+const mortgages_report: Str = embed "../test/stages/mortgages_41.out"
+
+test "a heading that moves takes its keys along, and changes every route under it" {
+  calls = "destination,calls\nbalance,50\nloans,9\napplying,19\nrepaying,21\n"
+  expect run_on(mortgages_json, calls, ["--relearn", "41"]) == 0
+  expect Stdout.out == mortgages_report
+}
+
+test "a repair counts toward the share, and one that needs more gives exit code 1" {
+  withdrawn = regulars_json.replace(`2, "approved_under": ["accounts"]`, "2")
+  expect run_on(withdrawn, regulars_csv, ["--relearn", "29"]) == 1
+  expect_refusal(
+    `"payments" is under a heading that isn't approved for it, and no menu was found within --relearn 29 that keeps the rules and is as quick`
+  )
+
+  expect run_on(withdrawn, regulars_csv, ["--relearn", "30"]) == 0
+  expect Stdout.out.contains("Keys change for 60 of 200 calls (30%)")
+}
+
+test "anything but a whole number from 0 to 100 gives exit code 2" {
+  percent = each("101", "-1", "5.5", "5%", "1e1", "half", "", "99999999999999999999")
+  expect run_on(regulars_json, regulars_csv, ["--relearn", percent]) == 2
+  expect Stdout.out == "" and Log.lines[0].contains("--relearn")
 }

@@ -1,7 +1,7 @@
 """Runs the built program, $PROGRAM, and goes through its report as a caller would.
 
 A bank is the contents of a menu file, and its calls are rows of (destination, count). The checks are
-written from SPEC.md and README.md, and know only the two files and the printed text."""
+written from SPEC.md, NOTES.md and README.md, and know only the files and the printed text."""
 import csv
 import json
 import os
@@ -9,6 +9,7 @@ import re
 import subprocess
 import tempfile
 from collections import Counter, namedtuple
+from fractions import Fraction
 
 KEYPAD = "1234567890*#"
 
@@ -16,14 +17,15 @@ KEYPAD = "1234567890*#"
 Stop = namedtuple("Stop", "choice under pressed wait_ms")
 
 
-def run(bank, rows):
+def run(bank, rows, relearn=None):
     with tempfile.TemporaryDirectory(dir=".") as folder:
         paths = [f"{folder}/menu.json", f"{folder}/calls.csv"]
         with open(paths[0], "w", encoding="utf-8") as file:
             json.dump(bank, file, ensure_ascii=False)
         with open(paths[1], "w", encoding="utf-8", newline="") as file:
             csv.writer(file).writerows([("destination", "calls"), *rows])
-        return subprocess.run([os.environ["PROGRAM"], *paths], capture_output=True, encoding="utf-8")
+        options = [] if relearn is None else ["--relearn", str(relearn)]
+        return subprocess.run([os.environ["PROGRAM"], *paths, *options], capture_output=True, encoding="utf-8")
 
 
 def entries(bank):
@@ -94,6 +96,40 @@ def breaches(bank, menu):
         if choice.get("reserved") and leads_to.get(pressed) != choice["name"]:
             found.append(f"{pressed} no longer leads to {choice['name']}")
     return found
+
+
+def menus_by_heading(bank, menu):
+    submenus = {stop.choice["name"]: stop.choice.get("menu") for stop in dial(entries(bank), menu)}
+    return {name: choices for name, choices in ({None: menu} | submenus).items() if choices}
+
+
+def relearned_calls(bank, rows, menu):
+    old, new = routes(bank, bank["menu"]), routes(bank, menu)
+    return sum(count for name, count in rows if old[name] != new[name])
+
+
+def free_keys(bank, choices_today):
+    return [key for key in KEYPAD if all(each["key"] != key for each in choices_today + bank["reserved_keys"])]
+
+
+def check_relearning(bank, rows, menu, percent):
+    """Checks what --relearn promises, and that each menu is in its quickest order."""
+    assert 100 * relearned_calls(bank, rows, menu) <= percent * sum(count for _, count in rows), "too much is new"
+    for name, route in routes(bank, bank["menu"]).items():
+        assert reached_by(menu, route) in (f"-> {name}", "nothing"), f"the keys for {name} lead elsewhere"
+
+    items, today, calls = entries(bank), menus_by_heading(bank, bank["menu"]), Counter()
+    above = {stop.choice["name"]: stop.under for stop in dial(items, menu)}
+    for name, count in rows:
+        calls.update(dict.fromkeys([*above[name], name], count))
+
+    for heading, choices in menus_by_heading(bank, menu).items():
+        known = {choice["name"]: choice["key"] for choice in today.get(heading, [])}
+        free = iter(free_keys(bank, today.get(heading, [])))
+        for choice in choices:
+            assert choice["key"] == (known.get(choice["name"]) or next(free, None)), f"the key of {choice['name']}"
+        rates = [Fraction(calls[choice["name"]], prompt_ms(items[choice["name"]])) for choice in choices]
+        assert rates == sorted(rates, reverse=True), f"the order under {heading}"
 
 
 def read_script(bank, sections):
@@ -167,7 +203,7 @@ def check_report(bank, rows, report):
 
     old, new = routes(bank, bank["menu"]), routes(bank, menu)
     changed = [entry["name"] for entry in bank["destinations"] if old[entry["name"]] != new[entry["name"]]]
-    changed_calls = sum(calls[name] for name in changed)
+    changed_calls = relearned_calls(bank, rows, menu)
     table = [
         [f"Keys change for {changed_calls:,} of {all_calls} ({-(-100 * changed_calls // count)}%)"],
         ["Destination", "Calls", "Current", "New", "Old keys reach"],
@@ -178,11 +214,15 @@ def check_report(bank, rows, report):
     return menu
 
 
-def new_menu(bank, rows):
+def new_menu(bank, rows, relearn=None):
     """Returns the program's menu, once its report has been checked, or None if it found none."""
-    ended = run(bank, rows)
+    ended = run(bank, rows, relearn)
     if ended.returncode == 1:
         assert not ended.stdout and breaches(bank, bank["menu"]), "a menu that keeps the rules was refused"
+        assert ("--relearn" in ended.stderr) == (relearn is not None), ended.stderr
         return None
     assert (ended.returncode, ended.stderr) == (0, ""), ended
-    return check_report(bank, rows, ended.stdout)
+    menu = check_report(bank, rows, ended.stdout)
+    if relearn is not None:
+        check_relearning(bank, rows, menu, relearn)
+    return menu

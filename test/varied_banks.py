@@ -98,13 +98,14 @@ def features(bank, menu):
         }.items() if is_present)
 
 
-seen = Counter()
-for seed in range(200):
-    bank, rows = random_bank(random.Random(seed))
-    try:
-        seen.update(set(features(bank, caller.new_menu(bank, rows))))
-    except Exception as error:
-        error.add_note(f"seed {seed}")
-        raise
+if __name__ == "__main__":
+    seen = Counter()
+    for seed in range(200):
+        bank, rows = random_bank(random.Random(seed))
+        try:
+            seen.update(set(features(bank, caller.new_menu(bank, rows))))
+        except Exception as error:
+            error.add_note(f"seed {seed}")
+            raise
 
-assert len(seen) == 15 and min(seen.values()) >= 3, seen
+    assert len(seen) == 15 and min(seen.values()) >= 3, seen
