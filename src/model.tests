@@ -1,8 +1,8 @@
-// Random small banks, and a slow model of them. The model is written from SPEC.md's words, and
-// calls none of the program's logic.
+// Random small banks, and a slow model of them. The model is written from SPEC.md's and NOTES.md's
+// words, and calls none of the program's logic.
 import random { Rng }
 import ./input { Input }
-import ./menu { Catalog, Choice, Item }
+import ./menu { Catalog, Choice, Item, keypad }
 import ./policy { Policy, ReservedKey }
 
 const headings: List<Text> = ["h1", "h2", "h3"]
@@ -69,6 +69,28 @@ pub fn cramped_bank(seed: u64) -> Input {
   Input { policy, current }
 }
 
+// A random bank with a limit on relearning. In every other one, so many keys are reserved that the
+// free ones can run out.
+pub fn staged_bank(seed: u64) -> Input {
+  var bank = random_bank(seed), rng = random.new(seed)
+  bank.relearn = rng.choice([0, 3, 10, 50, 90, 100])
+  if seed % 2 == 0 { return bank }
+
+  var renumbered = List<Choice>()
+  for choice in bank.current {
+    key = keypad[renumbered.count(other => other.under == choice.under)]
+    renumbered.push(Choice { ..choice, key })
+  }
+
+  bank.policy.reserved_choices =
+    renumbered.filter(choice => bank.policy.reserved_choices.any(each => each.name == choice.name))
+  spare = keypad.filter(key => not renumbered.any(choice => choice.key == key))
+  bank.policy.reserved_keys = spare[1..].map(key => ReservedKey { key, prompt: "To repeat" })
+  bank.policy.max_keys = 12
+  for name in headings { bank.policy.catalog.items[name].kind = :heading(none) }
+  Input { ..bank, current: renumbered }
+}
+
 fn add_menu(
   parents: Map<Text, Text>,
   under: [Text],
@@ -99,22 +121,31 @@ fn offered(parents: Map<Text, Text>, heading: Str) -> List<Text> {
 }
 
 // Tries every heading for every name, and every order for every menu.
-pub fn least_total_ms(policy: Policy) -> Int? {
+pub fn least_total_ms(bank: Input) -> Int? {
   var totals = List<Int>()
-  try_parents(policy, Map(), edit totals)
+  try_parents(bank, Map(), edit totals)
   totals.min()
 }
 
-fn try_parents(policy: Policy, parents: Map<Text, Text>, edit totals: List<Int>) {
+// Leaves each choice in its menu, and tries every order.
+pub fn reordered_total_ms(bank: Input) -> Int {
+  parents = Map.of(bank.current, choice => ("{choice.name}", "{choice.under.last() else ""}"))
+  least_menu_ms(bank.policy, parents, "")
+}
+
+fn try_parents(bank: Input, parents: Map<Text, Text>, edit totals: List<Int>) {
   name = (headings + destinations).get(parents.size) else {
-    if is_allowed(policy, parents) { totals.push(least_menu_ms(policy, parents, "")) }
+    if is_allowed(bank.policy, parents) and can_be_relearned(bank, parents) {
+      totals.push(least_menu_ms(bank.policy, parents, ""))
+    }
+
     return
   }
 
-  for parent in [""] + policy.catalog.items[name].approved_under {
+  for parent in [""] + bank.policy.catalog.items[name].approved_under {
     var extended = copy parents
     extended[name] = parent
-    try_parents(policy, extended, edit totals)
+    try_parents(bank, extended, edit totals)
   }
 }
 
@@ -154,6 +185,24 @@ fn is_allowed(policy: Policy, parents: Map<Text, Text>) -> Bool {
     route(parents, reserved.name) == reserved.under
       and offered(parents, parents[reserved.name]).has(reserved.name)
   })
+}
+
+// A choice that's new to a menu needs a key that's neither reserved nor in that menu today. So a
+// route changes unless its destination is under the very same headings.
+fn can_be_relearned(bank: Input, parents: Map<Text, Text>) -> Bool {
+  percent = bank.relearn else return true
+  for heading in [""] + headings {
+    today = bank.current.filter(choice => (choice.under.last() else "") == heading)
+    new = offered(parents, heading).count(name => not today.any(choice => choice.name == name))
+    if new + today.size + bank.policy.reserved_keys.size > 12 { return false }
+  }
+
+  moved = bank.current.filter(
+    choice => destinations.has(choice.name) and route(parents, choice.name) != choice.under
+  )
+
+  100 * moved.sum(choice => callers(bank.policy, parents, choice.name))
+    <= percent * destinations.sum(name => callers(bank.policy, parents, name))
 }
 
 fn callers(policy: Policy, parents: Map<Text, Text>, name: Str) -> Int {

@@ -16,7 +16,8 @@ const scatter_attempts = 4
 const chain_chance = 0.25
 
 // Where nearly every menu is full, the way to a quicker layout may lead through some that are too
-// full. With soft limits on keys, the search can pass through those.
+// full. With soft limits, the search can pass through those, and through some that change too many
+// calls' routes.
 pub type Limits = firm | soft
 
 type Neighbors = all | rarer

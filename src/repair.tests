@@ -1,12 +1,12 @@
 import ./input { Input }
 import ./menu { Catalog, Item, total_ms }
-import ./model { least_total_ms, random_bank }
+import ./model { least_total_ms, random_bank, staged_bank }
 import ./policy { Policy, find_breach }
 import ./samples { destination, heading, outline }
 
 fn repaired(bank: Input, steps: Int) -> Layout? {
   var rng = random.new(1)
-  fit_everything(try Layout.of_current(bank.policy, bank.current), steps, edit rng)
+  fit_everything(try Layout.of_current(bank.policy, bank.current, bank.relearn), steps, edit rng)
 }
 
 test "a destination gets its only place, though a chain of others have to make way" {
@@ -32,7 +32,7 @@ test "on small banks, everything is fitted in if there's any way to" {
   for seed in 0..100 {
     var bank = random_bank(u64(seed))
     bank.policy.reserved_choices.clear()  // A reserved heading could be left empty.
-    is_possible = least_total_ms(bank.policy) is not none
+    is_possible = least_total_ms(bank) is not none
     expect (seed, repaired(bank, 2000) is not none) == (seed, is_possible)
     if is_possible { possible += 1 }
   }
@@ -71,4 +71,9 @@ test "a destination leaves its menu if others can make way, and otherwise nothin
   layout = try Layout.of_current(full, layout.outline())
   for id in 1..layout.nodes.size { expect not move_out(edit layout, id) }
   expect layout.mark() == 0
+}
+
+test "a repaired layout has a key for every choice, though some keys are retired" (seed: u64) {
+  layout = repaired(staged_bank(seed), 200) else return
+  expect layout.nodes.all(node => node.excess() == 0)
 }

@@ -18,6 +18,9 @@ const max_penalty_ratio = 1000.0  // The highest penalty, over a round's first t
 const max_soft_choices = 80       // A larger bank gets no more steps, since each is slower there.
 const max_soft_breaches = 3       // A bank that's further from fitting isn't worth the time.
 
+// What soft limits charge for each breach, and for each call that's overspent.
+type Penalties { breach_ms: F64, overspent_ms: F64 }
+
 // Returns the best menu that was found, or none if none of them kept the rules. In each round,
 // `effort` changes are tried for each destination and heading.
 pub fn propose(input: Input, effort: Size = full_effort) -> List<Choice>? {
@@ -55,7 +58,15 @@ fn improve(edit layout: Layout, steps: Int, limits: Limits, edit rng: Rng) {
 // Wanders from layout to layout as it cools, and then goes back to the best one that it met.
 fn anneal(edit layout: Layout, steps: Int, first_temperature: F64, limits: Limits, edit rng: Rng) {
   cooling = cooling_ratio.pow(1.0 / F64(steps))
-  var best = layout.score, temperature = first_temperature, penalty_ms = first_temperature
+
+  // At its lowest, the penalty for overspending every call is about that for one breach.
+  all_calls = 1.0 + F64(layout.nodes[main_menu].children.sum(id => layout.nodes[id].calls))
+  var best = layout.score, temperature = first_temperature
+  var penalties = Penalties {
+    breach_ms: first_temperature,
+    overspent_ms: first_temperature / all_calls,
+  }
+
   for _ in 0..steps {
     before = layout.score
     mark = layout.mark()
@@ -66,7 +77,7 @@ fn anneal(edit layout: Layout, steps: Int, first_temperature: F64, limits: Limit
     } else {
       stands = match limits {
         :firm => is_accepted(before, layout.score, temperature, edit rng)
-        :soft => is_worth_its_penalty(before, layout.score, temperature, penalty_ms, edit rng)
+        :soft => is_worth_its_penalty(before, layout.score, temperature, penalties, edit rng)
       }
 
       if not stands { layout.undo(mark) }
@@ -74,12 +85,20 @@ fn anneal(edit layout: Layout, steps: Int, first_temperature: F64, limits: Limit
 
     temperature *= cooling
 
-    // Under soft limits, this keeps the layout near the edge of what fits.
-    penalty_ms *= if layout.score.breaches > 0 { penalty_step } else { 1.0 / penalty_step }
-    penalty_ms = penalty_ms.clamp(temperature, first_temperature * max_penalty_ratio)
+    // Under soft limits, this keeps the layout near the edge of what's allowed.
+    highest = first_temperature * max_penalty_ratio
+    penalties = Penalties {
+      breach_ms: adjusted(penalties.breach_ms, layout.score.breaches).clamp(temperature, highest),
+      overspent_ms: adjusted(penalties.overspent_ms, layout.score.overspent)
+        .clamp(temperature / all_calls, highest),
+    }
   }
 
   layout.undo()
+}
+
+fn adjusted(penalty_ms: F64, faults: Int) -> F64 {
+  penalty_ms * if faults > 0 { penalty_step } else { 1.0 / penalty_step }
 }
 
 // A change may cost some time, and the more so the hotter it is. It may never add a breach, or
@@ -91,15 +110,17 @@ fn is_accepted(before: Score, after: Score, temperature: F64, edit rng: Rng) -> 
   rng.chance((F64(before.time_ms - after.time_ms) / temperature).exp())
 }
 
-// Like `is_accepted`, but a breach only counts as some more listening time.
+// Like `is_accepted`, but a breach or an overspent call only counts as some more listening time.
 fn is_worth_its_penalty(
   before: Score,
   after: Score,
   temperature: F64,
-  penalty_ms: F64,
+  penalties: Penalties,
   edit rng: Rng,
 ) -> Bool {
-  cost_ms = F64(after.time_ms - before.time_ms) + penalty_ms * F64(after.breaches - before.breaches)
+  cost_ms = F64(after.time_ms - before.time_ms)
+    + penalties.breach_ms * F64(after.breaches - before.breaches)
+    + penalties.overspent_ms * F64(after.overspent - before.overspent)
   cost_ms <= 0.0 or rng.chance((-cost_ms / temperature).exp())
 }
 

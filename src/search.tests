@@ -1,7 +1,8 @@
 import ./menu { Catalog, Item, total_ms }
-import ./model { cramped_bank, least_total_ms, random_bank }
+import ./model { cramped_bank, least_total_ms, random_bank, reordered_total_ms, staged_bank }
 import ./old_module
 import ./policy { Policy, find_breach }
+import ./relearn { is_easy_to_follow }
 import ./samples { bank_menu, bank_policy, destination, heading, outline }
 
 // The bank, where a forgotten PIN has become the commonest reason to call.
@@ -83,7 +84,7 @@ test "on small banks, it finds the best menu that there is, or rightly finds non
   for seed in 0..100 {
     bank = random_bank(u64(seed))
     found = propose(bank).map(menu => total_ms(bank.policy.catalog, menu))
-    expect (seed, found) == (seed, least_total_ms(bank.policy))
+    expect (seed, found) == (seed, least_total_ms(bank))
     if found is not none { possible += 1 }
   }
 
@@ -96,11 +97,25 @@ test "it does so too where no choice can leave its reserved heading unless anoth
   for seed in 0..100 {
     bank = cramped_bank(u64(seed))
     found = propose(bank).map(menu => total_ms(bank.policy.catalog, menu))
-    expect (seed, found) == (seed, least_total_ms(bank.policy))
+    expect (seed, found) == (seed, least_total_ms(bank))
     if found is not none { possible += 1 }
   }
 
   expect 50 < possible < 100
+}
+
+test "it does so too with a limit on relearning, and where the free keys run out" {
+  set_time_limit(120s)
+  var possible = 0, limited = 0
+  for seed in 0..100 {
+    bank = staged_bank(u64(seed))
+    found = propose(bank).map(menu => total_ms(bank.policy.catalog, menu))
+    expect (seed, found) == (seed, least_total_ms(bank))
+    if found is not none { possible += 1 }
+    if found != least_total_ms(Input { ..bank, relearn: none }) { limited += 1 }
+  }
+
+  expect 30 < possible < 100 and limited > 20
 }
 
 test "a proposal keeps the rules, and the Go module agrees on its time" (seed: u64) {
@@ -117,4 +132,20 @@ test "a menu that keeps the rules ends up at least as quick as the old sort made
   menu = try propose(bank, effort: 20)
   expect total_ms(bank.policy.catalog, menu)
     <= old_module.sorted_total_ms(bank.policy.catalog, bank.current)
+}
+
+test "a limited proposal keeps all the rules, and is no slower than reordering each menu" (
+  seed: u64,
+) {
+  bank = staged_bank(seed)
+  catalog = bank.policy.catalog
+  proposal = propose(bank, effort: 20)
+  if proposal is some(menu) {
+    expect find_breach(bank.policy, menu) is none
+    expect is_easy_to_follow(catalog, bank.current, menu, try bank.relearn)
+  }
+
+  if find_breach(bank.policy, bank.current) is none {
+    expect total_ms(catalog, try proposal) <= reordered_total_ms(bank)
+  }
 }

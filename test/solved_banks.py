@@ -91,8 +91,10 @@ def menu_ms(choices):
     return total_ms
 
 
-def least_total_ms(items, rows, top):
-    """Tries every place for each item under the heading `top`, with at most three levels below it."""
+def least_total_ms(items, rows, top, kept=()):
+    """Tries every place for each item under the heading `top`, with at most three levels below it.
+
+    `kept` has the routes of any destinations that have to stay where they are."""
     calls, lengths = dict(rows), {name: caller.prompt_ms(entry) for name, entry in items.items()}
     subheadings = [name for name in items if name not in calls and name != top]
     destinations = sorted(calls, key=lambda name: -calls[name])
@@ -104,7 +106,7 @@ def least_total_ms(items, rows, top):
         middles = (middle for levels in range(3) for middle in itertools.permutations(subheadings, levels))
         return [route for middle in middles if is_approved(route := (top, *middle, name))]
 
-    routes = {name: routes_to(name) for name in destinations}
+    routes = {name: routes_to(name) for name in destinations} | {route[-1]: [route] for route in kept}
 
     def place(left, menus, best_ms):
         offered = [name for callers in menus.values() for name in callers]
@@ -170,3 +172,35 @@ def departments(rng, size):
 
     tops = [(caller.prompt_ms(items[choice["name"]]), sum(dict(rows).values())) for choice, _, rows, _ in parts]
     return bank, rows, menu_ms(tops) + sum(below_ms for _, _, _, below_ms in parts)
+
+
+def worthwhile(options):
+    """Of these pairs of relearned calls and time, keeps each that's quicker than all the cheaper ones."""
+    kept = []
+    for calls, time_ms in sorted(options):
+        if not kept or time_ms < kept[-1][1]:
+            kept.append((calls, time_ms))
+    return kept
+
+
+def stages(bank, rows):
+    """Lists the least total for each number of relearned calls, in a bank that `departments` made.
+
+    Each department is solved for every set of its destinations that could keep their routes. None of
+    its menus can run out of free keys before it's full."""
+    items, calls = caller.entries(bank), dict(rows)
+    tops, options = [], [(0, 0)]
+    for choice in bank["menu"]:
+        top = choice["name"]
+        own_items = {name: entry for name, entry in items.items() if name.split(".")[0] == top}
+        own_rows = [(name, count) for name, count in rows if name in own_items]
+        routes = [(*stop.under, name) for stop in caller.dial(items, [choice]) if (name := stop.choice["name"]) in calls]
+        own_calls = sum(count for _, count in own_rows)
+        own = worthwhile(
+            (own_calls - sum(calls[route[-1]] for route in kept), least_total_ms(own_items, own_rows, top, kept))
+            for size in range(len(routes) + 1)
+            for kept in itertools.combinations(routes, size)
+        )
+        options = worthwhile((a + b, a_ms + b_ms) for a, a_ms in options for b, b_ms in own)
+        tops.append((caller.prompt_ms(items[top]), own_calls))
+    return [(relearned, menu_ms(tops) + below_ms) for relearned, below_ms in options]

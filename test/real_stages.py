@@ -1,0 +1,19 @@
+#!/usr/bin/env python3
+"""Compares the menus of --relearn with the best that there are, on banks of 20 to 54 destinations."""
+import random
+
+import caller
+import solved_banks
+
+# The search doesn't promise the best menu, so these banks are fixed.
+MAX_EXCESS = 0.002
+
+for size in [20, 30, 42, 54]:
+    bank, rows, unlimited_ms = solved_banks.departments(random.Random(size), size)
+    stages, all_calls = solved_banks.stages(bank, rows), sum(count for _, count in rows)
+    assert stages[-1][1] == unlimited_ms
+
+    for percent in [0, 4, 15, 35, 60]:
+        best_ms = min(total_ms for relearned, total_ms in stages if 100 * relearned <= percent * all_calls)
+        excess = caller.total_ms(bank, rows, caller.new_menu(bank, rows, percent)) / best_ms - 1
+        assert 0 <= excess <= MAX_EXCESS, f"{size} destinations at {percent}%: {excess:.3%} over the best"
