@@ -14,7 +14,7 @@ pub data Input { policy: Policy, current: List<Choice>, relearn: Percent? = none
 pub data BadInput { message: Text }
 
 type Phrase = Text where is_phrase(it), "must be one line, and not blank"
-type Seconds = Decimal(3)
+pub type Seconds = Decimal(3)
 type PromptSeconds = Seconds where it > 0, "must be more than 0"
 type Depth = Size where it >= 1, "must be at least 1"
 
