@@ -1,11 +1,12 @@
-// shorter-menus MENU CALLS [--relearn PERCENT]
+// shorter-menus MENU CALLS [--relearn PERCENT] [--save FILE]
 //
-// Reads the two files, looks for a quicker menu and prints the report.
+// Reads the two files, looks for a quicker menu, prints the report and may then save the menu.
 import cli
 import io
 import system
 import ./input { BadInput, Input }
 import ./menu { Catalog, Choice }
+import ./menu_file
 import ./old_module
 import ./plan { Plan }
 import ./policy { keeps_rules }
@@ -18,16 +19,18 @@ data Options {
   menu: cli.File,     // a JSON file with the current menu, its prompts and its rules
   calls: cli.File,    // a CSV file with the columns destination and calls
   relearn: Percent?,  // keep callers' keys safe, and change them for at most this share of calls
+  save: cli.File?,    // write a menu file that has the new menu as its current one
 }
 
 Options is cli.Cli {
-  menu as "MENU", calls as "CALLS", relearn as "--relearn PERCENT"
+  menu as "MENU", calls as "CALLS", relearn as "--relearn PERCENT", save as "--save FILE"
 }
 
 table Problem | exit_code: u8 {
   no_menu     | 1
   bad_input   | 2
   no_report   | 3
+  not_saved   | 3
 }
 
 type Failure { problem: Problem, message: Text }
@@ -72,6 +75,33 @@ fn agreed_total_ms(catalog: Catalog, choices: [Choice]) -> Int {
   }
 
   theirs
+}
+
+fn save(chosen: Plan, file: cli.File) {
+  text = menu_file.write(chosen) catch e {
+    fail Failure {
+      problem: :not_saved,
+      message: "the menu wasn't saved, since it couldn't be read back: {e.message}",
+    }
+  }
+
+  was_there = is_known_to_hold(file, text)
+  io.save(file.path(), text) catch e {
+    if was_there or not is_known_to_hold(file, text) {
+      fail Failure { problem: :not_saved, message: "the menu wasn't saved: {e.unquoted()}" }
+    }
+
+    // Only the last sync failed. A run that has replaced the file mustn't say that it didn't.
+    Log.line("shorter-menus: the menu was saved, but may not survive a power cut: {e}")
+  }
+}
+
+// Only a regular file is read, since reading a pipe could wait forever.
+fn is_known_to_hold(file: cli.File, text: Str) -> Bool {
+  (io.stat(file.path())?.kind is some(:file)
+      and io.read(file.path(), max_bytes: text.size) == text.bytes) catch _ {
+    false
+  }
 }
 
 fn run(options: Options) {
@@ -134,6 +164,8 @@ fn run(options: Options) {
   io.with_stdout(add => add(written)) catch e {
     fail Failure { problem: :no_report, message: "the output is incomplete: {e.text()}" }
   }
+
+  if options.save is some(file) { save(chosen, file) }
 }
 
 fn main() -> u8 {

@@ -16,7 +16,7 @@ const regulars_54_report: Str = embed "../test/stages/bank_54.out"
 const regulars_55_report: Str = embed "../test/stages/bank_55.out"
 
 with Env = FakeEnv.new(),
-  Fs, Disk = FakeDisk.new(),
+  Fs, Disk, FileInfo, FileControl = FakeDisk.new(),
   Log = FakeLog.new(),
   Stdout, Console = FakeStdout.new()
 
@@ -120,4 +120,51 @@ test "anything but a whole number from 0 to 100 gives exit code 2" {
   percent = each("101", "-1", "5.5", "5%", "1e1", "half", "", "99999999999999999999")
   expect run_on(regulars_json, regulars_csv, ["--relearn", percent]) == 2
   expect Stdout.out == "" and Log.lines[0].contains("--relearn")
+}
+
+const later_report: Str = embed "../test/stages/later_80.out"
+
+test "next month starts from the saved menu, where a retired key is free again" {
+  file = each("next.json", "menu.json")
+  expect run_on(regulars_json, regulars_csv, ["--relearn", "55", "--save", file]) == 0
+  expect Stdout.out == regulars_55_report
+
+  later_csv =
+    "destination,calls\nloans,8\ntravel,2\nstatements,4\nbalance,9\npayments,150\nlost card,30\n"
+  expect run_on(io.read_text("./{file}"), later_csv, ["--relearn", "80"]) == 0
+  expect Stdout.out == regulars_55_report + later_report
+}
+
+test "a run that fails before its report leaves the file as it was" {
+  (source, code) = each(
+    (bank_json.replace(`"max_keys": 4`, `"max_keys": 2`), 1),
+    (bank_json.replace(`"key": "3"`, `"key": "1"`), 2),
+  )
+
+  expect run_on(source, bank_csv, ["--save", "menu.json"]) == code
+  expect io.read_text("menu.json") == source
+}
+
+test "a full disk gives exit code 3 after the report, and leaves the file as it was" {
+  Fs.free_bytes = 100
+  expect run_on(bank_json, bank_csv, ["--save", "menu.json"]) == 3
+  expect Stdout.out == bank_report and io.read_text("menu.json") == bank_json
+  expect Log.lines[0].starts_with("shorter-menus: the menu wasn't saved: menu.json")
+}
+
+test "wherever the disk fails, the exit code says whether the file was replaced" {
+  Fs.failing_changes = [each(0..10)]
+  code = run_on(bank_json, bank_csv, ["--save", "menu.json"])
+  expect Stdout.out == bank_report
+  if io.read_text("menu.json") == bank_json {
+    expect code == 3
+  } else {
+    expect code == 0 and input.read_menu(io.read("menu.json")).current[0].name == "balance"
+  }
+}
+
+test "a save that's refused gives exit code 3, even if it would have changed nothing" {
+  expect run_on(bank_json, bank_csv, ["--save", "next.json"]) == 0
+  Fs.free_bytes = 0
+  expect run_on(bank_json, bank_csv, ["--save", "next.json"]) == 3
 }

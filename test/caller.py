@@ -18,14 +18,17 @@ Stop = namedtuple("Stop", "choice under pressed wait_ms")
 
 
 def run(bank, rows, relearn=None):
+    """Returns how the program ended, and what the menu file holds once the new menu is saved over it."""
     with tempfile.TemporaryDirectory(dir=".") as folder:
         paths = [f"{folder}/menu.json", f"{folder}/calls.csv"]
         with open(paths[0], "w", encoding="utf-8") as file:
             json.dump(bank, file, ensure_ascii=False)
         with open(paths[1], "w", encoding="utf-8", newline="") as file:
             csv.writer(file).writerows([("destination", "calls"), *rows])
-        options = [] if relearn is None else ["--relearn", str(relearn)]
-        return subprocess.run([os.environ["PROGRAM"], *paths, *options], capture_output=True, encoding="utf-8")
+        options = ["--save", paths[0]] + ([] if relearn is None else ["--relearn", str(relearn)])
+        ended = subprocess.run([os.environ["PROGRAM"], *paths, *options], capture_output=True, encoding="utf-8")
+        with open(paths[0], encoding="utf-8") as file:
+            return ended, json.load(file)
 
 
 def entries(bank):
@@ -170,6 +173,19 @@ def without_marks(menu):
     return [(choice["key"], choice["name"], without_marks(choice.get("menu", []))) for choice in menu]
 
 
+def rules(bank):
+    """All that a menu file says apart from its current menu, with the defaults filled in."""
+    def filled(entry):
+        return {"prompt": f"For {entry['name']}", "approved_under": []} | entry
+
+    stops = dial(entries(bank), bank["menu"])
+    return bank | {
+        "headings": [*map(filled, bank["headings"])],
+        "destinations": [*map(filled, bank["destinations"])],
+        "menu": {(stop.choice["name"], stop.under, stop.pressed) for stop in stops if stop.choice.get("reserved")},
+    }
+
+
 def check_report(bank, rows, report):
     """Checks each rule and each figure against what a caller hears, and returns the new menu."""
     *script, averages, delays, key_changes = [section.splitlines() for section in report.split("\n\n")]
@@ -215,14 +231,17 @@ def check_report(bank, rows, report):
 
 
 def new_menu(bank, rows, relearn=None):
-    """Returns the program's menu, once its report has been checked, or None if it found none."""
-    ended = run(bank, rows, relearn)
+    """Returns the program's menu, once its report and saved file have been checked, or None if it found none."""
+    ended, saved = run(bank, rows, relearn)
     if ended.returncode == 1:
         assert not ended.stdout and breaches(bank, bank["menu"]), "a menu that keeps the rules was refused"
         assert ("--relearn" in ended.stderr) == (relearn is not None), ended.stderr
+        assert saved == bank, "a run that failed changed the file"
         return None
     assert (ended.returncode, ended.stderr) == (0, ""), ended
     menu = check_report(bank, rows, ended.stdout)
+    assert without_marks(saved["menu"]) == without_marks(menu), "the saved menu isn't the printed one"
+    assert rules(saved) == rules(bank), "the saved rules differ"
     if relearn is not None:
         check_relearning(bank, rows, menu, relearn)
     return menu

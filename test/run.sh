@@ -26,12 +26,25 @@ diff "$here/small_bank.out" out
 expect_exit 2 "$PROGRAM" missing.json calls.csv
 expect_text err 'missing.json: no such file or folder'
 
-expect_exit 3 sh -c '"$@" > /dev/full' - "$PROGRAM" "$here/small_bank.json" calls.csv
+# Nothing is saved unless the whole report was written.
+cp "$here/small_bank.json" menu.json
+expect_exit 3 sh -c '"$@" > /dev/full' - "$PROGRAM" menu.json calls.csv --save menu.json
 expect_text err 'the output is incomplete'
 
 # The pipe's only reader is closed before the program starts.
 mkfifo pipe
-expect_exit 141 sh -c 'exec 3<> pipe 4> pipe 3<&-; "$@" >&4' - "$PROGRAM" "$here/small_bank.json" calls.csv
+expect_exit 141 sh -c 'exec 3<> pipe 4> pipe 3<&-; "$@" >&4' - "$PROGRAM" menu.json calls.csv --save menu.json
+cmp "$here/small_bank.json" menu.json
+
+for file in missing/next.json . calls.csv/next.json pipe; do
+  expect_exit 3 "$PROGRAM" menu.json calls.csv --save "$file"
+  diff "$here/small_bank.out" out
+  expect_text err "the menu wasn't saved"
+done
+
+expect_exit 0 "$PROGRAM" menu.json calls.csv --save menu.json
+expect_exit 0 "$PROGRAM" menu.json calls.csv
+expect_text out "it's unchanged"
 
 expect_exit 0 "$PROGRAM" --help
 expect_text out usage
