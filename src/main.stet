@@ -54,6 +54,8 @@ fn read_input(options: Options) -> Input {
     }
   }
 
+  claim if succeeds { result.relearn == options.relearn }
+
   menu_json = read_file(options.menu)
   calls_csv = read_file(options.calls)
   var given = input.read_menu(menu_json) catch e { fail bad_file(options.menu, e) }
@@ -66,6 +68,7 @@ fn read_input(options: Options) -> Input {
 // promise that they never rise is about our own count, so the two have to agree.
 fn agreed_total_ms(catalog: Catalog, choices: [Choice]) -> Int {
   claim if succeeds { result == menu.exact_total(catalog, choices) }
+  claim if fails { fails Failure { problem: :no_report, .. } }
 
   theirs = old_module.total_ms(catalog, choices)
   ours = menu.total_ms(catalog, choices)
@@ -78,6 +81,14 @@ fn agreed_total_ms(catalog: Catalog, choices: [Choice]) -> Int {
 }
 
 fn save(chosen: Plan, file: cli.File) {
+  claim if fails { fails Failure { problem: :not_saved, .. } }
+  claim if succeeds { io.save called }
+  claim before io.save(path, contents, _) {
+    any menu_file.write(planned) returned text {
+      path == file.path() and identical(planned, chosen) and contents == text.bytes
+    }
+  }
+
   text = menu_file.write(chosen) catch e {
     fail Failure {
       problem: :not_saved,
@@ -112,6 +123,7 @@ fn run(options: Options) {
         identical(asked, options)
           and identical(reported.policy, read.policy)
           and reported.current == read.current
+          and reported.relearn == options.relearn
           and io.printed() == text.bytes
       }
     }
@@ -146,6 +158,18 @@ fn run(options: Options) {
       }
     }
   }
+
+  // A menu is saved just if that was asked for. It's the one in the report, which is printed first.
+  claim if succeeds and options.save is not none { save returned _ }
+  claim before save(saved, file) {
+    options.save is some(asked)
+      and identical(file, asked)
+      and any report.write(reported, _) returned text {
+        identical(saved, reported) and io.printed() == text.bytes
+      }
+  }
+
+  claim never uses files except [files.read, save]
 
   given = read_input(options)
   chosen = Plan.choose(given, search.propose(given)) catch e {

@@ -6,8 +6,32 @@ import ./menu { Catalog, Choice, Item }
 import ./plan { Plan }
 import ./policy { Policy }
 
+// The next run has the plan's new menu as its current one, under the same rules.
+pub spec fn starts_from(next: Input, plan: Plan) -> Bool {
+  next.current == plan.menu
+    and next.policy.max_keys == plan.policy.max_keys
+    and next.policy.max_depth == plan.policy.max_depth
+    and next.policy.reserved_keys == plan.policy.reserved_keys
+    and (every choice in next.policy.reserved_choices { plan.policy.reserved_choices.has(choice) })
+    and (every choice in plan.policy.reserved_choices { next.policy.reserved_choices.has(choice) })
+    and next.policy.catalog.items.keys() == plan.policy.catalog.items.keys()
+    and every name, item in plan.policy.catalog.items {
+      next.policy.catalog.items.get(name) is some(saved)
+        and saved == Item { ..item, kind: saved.kind }
+        and if item.kind is :heading(_) {
+          saved.kind == item.kind
+        } else {
+          saved.kind is :destination(_)
+        }
+    }
+}
+
 // Fails if the next run would refuse the file, as it would one that's nested too deeply.
 pub fn write(plan: Plan) -> Text {
+  claim if succeeds {
+    input.read_menu(result) returns next and starts_from(next, plan)
+  }
+
   text = file_text(plan.policy, plan.menu)
   if not is_next_start(input.read_menu(text), plan) { panic("a saved file means something else") }
   text

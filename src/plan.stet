@@ -3,8 +3,10 @@
 import ./input { Input }
 import ./menu { Catalog, Choice, exact_total, exact_wait, total_ms, wait_ms }
 import ./policy { Breach, Policy, find_breach, keeps_rules }
-import ./relearn { Percent, is_easy_to_follow }
-import ./route { Arrival, Route, dial, route_to }
+import ./relearn {
+  Percent, is_easy_to_follow, is_within_share, keys_keep_meanings, known_keys_lead_nowhere_else,
+}
+import ./route { Arrival, Route, dial, exact_arrival, exact_route, route_to }
 
 pub type Plan {
   pub readonly policy: Policy,
@@ -14,13 +16,34 @@ pub type Plan {
 }
   claim keeps_rules(@policy, @menu)
   claim exact_total(@policy.catalog, @menu) <= exact_total(@policy.catalog, @current)
+  claim if @relearn is some(percent) and @menu != @current {
+    keys_keep_meanings(@current, @menu)
+      and is_within_share(@policy.catalog, @current, @menu, percent)
+  }
+
+// With `--relearn`, the keys that I remember never put me through to another destination, and no
+// more than the allowed share of calls has new keys to learn.
+pub proof fn regulars_can_follow(plan: Plan, percent: Percent, keys: [Text]) {
+  require plan.relearn == percent
+
+  spec before = exact_arrival(plan.policy.catalog, plan.current, keys, [])
+  spec after = exact_arrival(plan.policy.catalog, plan.menu, keys, [])
+  claim if before is :destination(_) { after == before or after is :nothing }
+  claim is_within_share(plan.policy.catalog, plan.current, plan.menu, percent)
+
+  if plan.menu != plan.current and before is :destination(_) {
+    known_keys_lead_nowhere_else(plan.policy.catalog, plan.current, plan.menu, keys, [])
+  }
+}
 
 // The current menu breaks a rule, and nothing was found to replace it.
 pub data NoMenu { breach: Breach }
 
 pub fn Plan.choose(input: Input, proposal: List<Choice>?) -> Plan {
   claim if succeeds {
-    identical(result.policy, input.policy) and result.current == input.current
+    identical(result.policy, input.policy)
+      and result.current == input.current
+      and result.relearn == input.relearn
   }
 
   // A menu that keeps the rules is never refused, and callers only have to relearn it for a saving.
@@ -117,6 +140,18 @@ pub fn Plan.delays(self) -> List<Delay> {
 pub data KeyChange { name: Text, current: Route, new: Route, old_keys_reach: Arrival }
 
 pub fn Plan.key_changes(self) -> List<KeyChange> {
+  // Every destination whose route changed is listed once, in the catalog's order, and nothing else.
+  claim result.map(change => change.name) == @policy.catalog.items.keys().filter(name => {
+    @policy.catalog.items.get(name)?.kind is some(:destination(_))
+      and exact_route(@menu, name) != exact_route(@current, name)
+  })
+
+  claim every change in result {
+    change.current == exact_route(@current, change.name)
+      and change.new == exact_route(@menu, change.name)
+      and change.old_keys_reach == exact_arrival(@policy.catalog, @menu, change.current, [])
+  }
+
   var changes = List<KeyChange>()
   for name, item in @policy.catalog.items {
     if item.kind is :heading(_) { continue }

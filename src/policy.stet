@@ -107,7 +107,7 @@ pub spec fn keeps_rules(policy: Policy, menu: [Choice]) -> Bool {
 // Nobody is cut off. Each heading above a choice is itself offered, in the menu just above, so
 // there are keys to press all the way there.
 pub proof fn keys_lead_to(policy: Policy, menu: [Choice], at: Int, level: Int) {
-  require keeps_rules(policy, menu), 0 <= at < menu.size, 0 <= level < menu[at].under.size
+  require is_usable(policy, menu), 0 <= at < menu.size, 0 <= level < menu[at].under.size
   claim any heading in menu {
     names_heading(policy.catalog, heading.name)
       and heading.name == menu[at].under[level]
@@ -117,6 +117,11 @@ pub proof fn keys_lead_to(policy: Policy, menu: [Choice], at: Int, level: Int) {
   decreases at
 
   if at > 0 and level < menu[at - 1].under.size { keys_lead_to(policy, menu, at - 1, level) }
+}
+
+pub proof fn name_has_one_choice(policy: Policy, menu: [Choice], a: Choice, b: Choice) {
+  require is_usable(policy, menu), menu.has(a), menu.has(b), a.name == b.name
+  claim a == b
 }
 
 // Nobody who presses a reserved choice's key in its menu ends up somewhere else.

@@ -1,9 +1,68 @@
-// The rules that `--relearn` adds, so that regular callers can follow a change of menu.
+// The rules that `--relearn` adds, so that regular callers can follow a change of menu. As in
+// policy.stet, each is stated for the prover, and then tested by code that the statement doesn't
+// call.
 import ./menu { Catalog, Choice }
-import ./route { route_to }
+import ./policy { names_heading }
+import ./route { exact_arrival, exact_route, route_to }
 
 // The share of the calls that may have new keys to learn.
 pub type Percent = Int where 0 <= it <= 100
+
+// A choice that stays in its menu keeps its key, and no other choice there gets that key, even if
+// it leaves. A menu is known by its own heading, wherever that is.
+pub spec fn keys_keep_meanings(current: [Choice], menu: [Choice]) -> Bool {
+  every choice in menu {
+    every known in current {
+      if choice.under.last() == known.under.last() {
+        (choice.name == known.name) == (choice.key == known.key)
+      }
+    }
+  }
+}
+
+spec fn calls_of(catalog: Catalog, name: Text) -> Int {
+  if catalog.items.get(name)?.kind is some(:destination(calls)) { calls } else { 0 }
+}
+
+// The destinations whose routes change have at most this share of the calls.
+pub spec fn is_within_share(
+  catalog: Catalog,
+  current: [Choice],
+  menu: [Choice],
+  percent: Int,
+) -> Bool {
+  100 * exact_relearned(catalog, current, menu) <= percent * exact_calls(catalog)
+}
+
+spec fn exact_relearned(catalog: Catalog, current: [Choice], menu: [Choice]) -> Int {
+  catalog.items.keys().sum(name => {
+    if exact_route(menu, name) == exact_route(current, name) { 0 } else { calls_of(catalog, name) }
+  })
+}
+
+spec fn exact_calls(catalog: Catalog) -> Int {
+  catalog.items.values().sum(item => if item.kind is :destination(calls) { calls } else { 0 })
+}
+
+// Any keys that reach a destination today reach that same one, or else nothing.
+pub proof fn known_keys_lead_nowhere_else(
+  catalog: Catalog,
+  current: [Choice],
+  menu: [Choice],
+  keys: [Text],
+  under: [Text],
+) {
+  require keys_keep_meanings(current, menu)
+  require exact_arrival(catalog, current, keys, under) is :destination(_)
+  claim exact_arrival(catalog, menu, keys, under) == exact_arrival(catalog, current, keys, under)
+    or exact_arrival(catalog, menu, keys, under) is :nothing
+  decreases keys.size
+
+  known = current.first_where(choice => choice.under == under and choice.key == keys[0]) else return
+  if names_heading(catalog, known.name) {
+    known_keys_lead_nowhere_else(catalog, current, menu, keys[1..], under + [known.name])
+  }
+}
 
 pub fn is_easy_to_follow(
   catalog: Catalog,
@@ -11,13 +70,16 @@ pub fn is_easy_to_follow(
   menu: [Choice],
   percent: Percent,
 ) -> Bool {
+  claim result
+    == (keys_keep_meanings(current, menu) and is_within_share(catalog, current, menu, percent))
+
   keeps_meanings(current, menu)
     and relearned_calls(catalog, current, menu) <= allowed_calls(catalog, percent)
 }
 
-// A choice that stays in its menu keeps its key, and no other choice there gets that key, even if
-// it leaves. A menu is known by its own heading, wherever that is.
 fn keeps_meanings(current: [Choice], menu: [Choice]) -> Bool {
+  claim result == keys_keep_meanings(current, menu)
+
   menu.all(choice => {
     current.all(known => {
       choice.under.last() != known.under.last()
@@ -28,6 +90,8 @@ fn keeps_meanings(current: [Choice], menu: [Choice]) -> Bool {
 
 // Counts the calls to the destinations whose routes change.
 fn relearned_calls(catalog: Catalog, current: [Choice], menu: [Choice]) -> Int {
+  claim result == exact_relearned(catalog, current, menu)
+
   var total = 0
   for name, item in catalog.items {
     if item.kind is :destination(calls) and route_to(menu, name) != route_to(current, name) {
@@ -39,5 +103,7 @@ fn relearned_calls(catalog: Catalog, current: [Choice], menu: [Choice]) -> Int {
 }
 
 pub fn allowed_calls(catalog: Catalog, percent: Percent) -> Int {
+  claim 100 * result <= percent * exact_calls(catalog) < 100 * (result + 1)
+
   catalog.calls().mul_div(percent, 100, :floor) else panic("a share is no more than the whole")
 }

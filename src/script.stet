@@ -1,7 +1,7 @@
 // What callers hear: a page of announcements for each menu. report.stet puts the pages into words.
 import ./menu { Choice, Key }
 import ./plan { Plan }
-import ./policy { Policy, keeps_rules, keys_lead_to, names_heading }
+import ./policy { Policy, keeps_rules, keys_lead_to, name_has_one_choice, names_heading }
 import ./route { Route, leads_through, route_through }
 
 // Where a key leads. A key that's reserved in every menu leads out of the script.
@@ -115,9 +115,4 @@ pub proof fn route_has_one_heading(policy: Policy, menu: [Choice], route: [Key],
   } by {
     name_has_one_choice(policy, menu, choice, menu[b])
   }
-}
-
-proof fn name_has_one_choice(policy: Policy, menu: [Choice], a: Choice, b: Choice) {
-  require keeps_rules(policy, menu), menu.has(a), menu.has(b), a.name == b.name
-  claim a == b
 }
