@@ -104,7 +104,6 @@ proof fn rest_of_route_arrives(policy: Policy, menu: [Choice], at: Int, level: I
     ) else return
     key_picks_its_choice(policy, menu, heading)
     rest_of_route_arrives(policy, menu, at, level + 1)
-    prove goal.under[..level] + [heading.name] == goal.under[..level + 1]
     prove keys[level..][1..] == keys[level + 1..]
   }
 }
