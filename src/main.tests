@@ -168,3 +168,16 @@ test "a save that's refused gives exit code 3, even if it would have changed not
   Fs.free_bytes = 0
   expect run_on(bank_json, bank_csv, ["--save", "next.json"]) == 3
 }
+
+test "a power cut leaves the old menu file or the new one" {
+  set_time_limit(120s)
+  source = `{"max_keys": 1, "max_depth": 1, "destinations": [{"name": "pin", "seconds": 1}], "menu": [{"key": "1", "name": "pin"}]}`
+  calls = "destination,calls\npin,1\n"
+  expect run_on(source, calls, ["--save", "next.json"]) == 0
+  saved = io.read_text("next.json")
+
+  Disk.power_loss_after = each(0..10)
+  _ = run_on(source, calls, ["--save", "menu.json"])
+  Disk.restart(each(0..10))
+  expect [source, saved].has(io.read_text("menu.json"))
+}

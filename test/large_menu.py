@@ -46,3 +46,7 @@ assert caller.total_ms(bank, rows, menu) < caller.total_ms(bank, rows, current) 
 
 before, after = caller.waits(bank, current), caller.waits(bank, menu)
 assert any(after[name] > before[name] for name in before), "the list of delays wasn't tried"
+
+# A tenth of the calls may have new keys, which buys only a part of that saving.
+staged_ms = caller.total_ms(bank, rows, caller.new_menu(bank, rows, relearn=10))
+assert caller.total_ms(bank, rows, menu) < staged_ms < caller.total_ms(bank, rows, current) / 3

@@ -46,5 +46,17 @@ expect_exit 0 "$PROGRAM" menu.json calls.csv --save menu.json
 expect_exit 0 "$PROGRAM" menu.json calls.csv
 expect_text out "it's unchanged"
 
+# Runs that save one file at the same time all succeed, and leave one of their menus there, whole.
+for percent in 0 100; do
+  expect_exit 0 "$PROGRAM" "$here/small_bank.json" calls.csv --relearn $percent --save "$percent.json"
+done
+runs=
+for percent in 0 100 0 100; do
+  "$PROGRAM" "$here/small_bank.json" calls.csv --relearn $percent --save shared.json > /dev/null &
+  runs="$runs $!"
+done
+for run in $runs; do wait "$run"; done
+cmp -s shared.json 0.json || cmp shared.json 100.json
+
 expect_exit 0 "$PROGRAM" --help
 expect_text out usage
