@@ -1,8 +1,8 @@
 # Notes
 
 ## Open questions
-- **May `--save` name the calls file?** Nothing forbids it, so the calls are replaced by the menu, as
-  any other file would be. The alternative is to refuse that with exit code 2.
+- **May `--save` name the calls file?** Nothing forbids it, so the calls are replaced by the menu,
+  as any other file would be. The alternative is to refuse that with exit code 2.
 
 ## Rules that must always hold
 1. I can reach every destination, and in exactly one way.
@@ -14,10 +14,12 @@
 7. With `--relearn`, the keys that I remember never put me through to another destination, and no
    more than the allowed share of calls has new keys to learn.
 8. The report names every destination whose keys changed, and truly says where its old keys lead.
-9. A saved file is accepted by the next run, and holds exactly the printed menu under the same rules.
+9. A saved file is accepted by the next run, and holds exactly the printed menu under the same
+   rules.
 
 ## Other rules that a user would notice
-- The same files and options always give the same menu. It's the best that a search finds in seconds.
+- The same files and options always give the same menu. It's the best that a search finds in
+  seconds.
 - Listening time is counted as in legacy/, which was written from SPEC.md's words.
 - The two average waits, "never increases" and "take longer" all compare the menu as it's supplied
   with the new one.
@@ -44,9 +46,10 @@
   it gets slower.
 - A calls file with no calls is refused, as is one whose total time could overflow 64 bits.
 - Averages are rounded to the nearest millisecond, and halves go up.
-- A destination's route is the keys pressed for it. The report ends with each destination whose route
-  changed, even with no calls, and their share of the calls, rounded up. Old keys reach the first
-  destination on their way, or the menu where they run out, or nothing at a key that isn't offered.
+- A destination's route is the keys pressed for it. The report ends with each destination whose
+  route changed, even with no calls, and their share of the calls, rounded up. Old keys reach the
+  first destination on their way, or the menu where they run out, or nothing at a key that isn't
+  offered.
 - With `--relearn PERCENT`, a whole number from 0 to 100:
   - The destinations whose routes change have at most that share of the calls, counted exactly. So
     one with no calls may move even at 0. A repair of the current menu counts toward the share.
@@ -59,3 +62,7 @@
     reordering a current menu that keeps the rules.
 - `--save FILE` writes the menu file again, with the new menu as the current one and no record of
   retired keys. It's written after the report, whole or not at all, and not by a run that fails.
+- If the disk fails only after FILE has been replaced, the run succeeds, with a warning that the
+  file may not survive a power cut.
+- A saved file leaves out a prompt that's just "For NAME". A menu of over 256 levels can't be read,
+  so it isn't saved, and the exit code is 3.
