@@ -1,8 +1,11 @@
 # Notes
 
 ## Open questions
-- **May `--save` name the calls file?** Nothing forbids it, so the calls are replaced by the menu,
-  as any other file would be. The alternative is to refuse that with exit code 2.
+- **What if a menu with one choice can't be avoided?** Its heading may be reserved with nothing else
+  approved for it, `--relearn` may leave no share or no key to move its choice, or every script
+  without it may be slower than the current one. Rules 1 to 9 come first, so such a menu isn't
+  needless, and it's printed and saved with exit code 0 and no remark. The alternatives are to warn
+  of it, or to refuse with exit code 1.
 
 ## Rules that must always hold
 1. I can reach every destination, and in exactly one way.
@@ -16,6 +19,7 @@
 8. The report names every destination whose keys changed, and truly says where its old keys lead.
 9. A saved file is accepted by the next run, and holds exactly the printed menu under the same
    rules.
+10. I'm not sent through a needless menu that has only one choice.
 
 ## Other rules that a user would notice
 - The same files and options always give the same menu. It's the best that a search finds in
@@ -27,7 +31,15 @@
   no slower. If no such menu is found, none is printed.
 - A heading may only go under another that's approved for it.
 - A heading is used at most once, and never with nothing under it. One that only costs time is
-  dropped, unless it's reserved. One that makes no difference, as with no calls under it, is kept.
+  dropped, unless it's reserved. One that makes no difference, as with no calls under it, is kept if
+  it has two choices or more.
+- A heading's menu has at least two choices, counting destinations and headings but not the keys
+  that are reserved in every menu. The main menu may have just one.
+  - Of the scripts that keep the rules and are no slower than the current one, the answer has the
+    fewest menus with one choice, and is the quickest with that few.
+  - One in the current script isn't bad input, and goes even if that saves no time.
+  - If the quickest script that's found has none, it's the answer.
+  - "No quicker menu was found" leaves aside any that has more menus with one choice.
 - Without `--relearn`, keys are given out in the order 1 to 9, 0, * and #, around the reserved ones.
   A reserved choice is announced wherever it's best, so its key may be heard out of order.
 - A heading's own `max_keys` replaces the general one in its menu alone, and may be higher.
@@ -58,8 +70,8 @@
     the limit on keys.
   - Choices new to a menu take, as they're announced, the first keys that are neither reserved nor
     in that menu today. When those run out, nothing more moves in.
-  - Each menu is announced in its quickest order, and the answer is never slower than just
-    reordering a current menu that keeps the rules.
+  - Each menu is announced in its quickest order. The answer is only slower than just reordering a
+    current menu that keeps the rules if it has fewer menus with one choice.
 - `--save FILE` writes the menu file again, with the new menu as the current one and no record of
   retired keys. It's written after the report, whole or not at all, and not by a run that fails.
 - If the disk fails only after FILE has been replaced, the run succeeds, with a warning that the
