@@ -135,6 +135,12 @@ test "next month starts from the saved menu, where a retired key is free again" 
   expect Stdout.out == regulars_55_report + later_report
 }
 
+test "--save replaces whichever file it names, even the calls file" {
+  expect run_on(bank_json, bank_csv, ["--save", "calls.csv"]) == 0
+  expect Stdout.out == bank_report
+  expect input.read_menu(io.read("calls.csv")).current[0].name == "balance"
+}
+
 test "a run that fails before its report leaves the file as it was" {
   (source, code) = each(
     (bank_json.replace(`"max_keys": 4`, `"max_keys": 2`), 1),
