@@ -29,8 +29,10 @@ pub data Node {
 
 // Lower is better, and an earlier field outweighs a later one.
 pub data Score {
-  breaches: Int = 0,   // Choices that have no room or no key, and empty reserved headings.
-  overspent: Int = 0,  // Calls that have new keys to learn, beyond those that may.
+  breaches: Int = 0,          // Choices that have no room or no key, and empty reserved headings.
+  overspent: Int = 0,         // Calls that have new keys to learn, beyond those that may.
+  overtime_ms: Int = 0,       // Listening time beyond the limit of `avoid_one_choice_menus`.
+  one_choice_menus: Int = 0,  // These aren't counted until that's called.
   time_ms: Int = 0,
   moved: Int = 0,  // This keeps things where callers know them, unless a move saves time.
 }
@@ -44,6 +46,7 @@ pub type Layout {
   pub readonly score: Score = Score {},
   max_depth: Size,
   min_kept_calls: Int,            // How many calls have to keep their routes.
+  max_time_ms: Int? = none,       // It's set once menus with one choice are being avoided.
   journal: List<(Id, Id?)> = [],  // The moves since `keep`, each with the parent that it left.
 }
 
@@ -75,6 +78,16 @@ pub fn Layout.of_current(policy: Policy, current: [Choice], relearn: Percent? = 
   layout.close_emptied()
   layout.keep()
   layout
+}
+
+// From now on, a menu with one choice counts for more than any time, up to this much in all.
+pub fn Layout.avoid_one_choice_menus(edit self, max_time_ms: Int) {
+  @max_time_ms = max_time_ms
+  @score.overtime_ms = max(@score.time_ms - max_time_ms, 0)
+  @score.one_choice_menus = 0
+  for menu in 0..@nodes.size {
+    if @has_one_choice(menu) { @score.one_choice_menus += 1 }
+  }
 }
 
 fn unplaced_nodes(policy: Policy, current: [Choice], keeps_keys: Bool) -> List<Node> {
@@ -231,26 +244,38 @@ fn Layout.set_parent(edit self, id: Id, menu: Id?) {
   @score.moved -= @nodes[id].moved()
   if @nodes[id].parent is some(left) {
     @score.time_ms -= @time_added_by(id)
-    @score.breaches -= @nodes[left].breaches()
+    @add_faults(left, -1)
     @nodes[left].children.retain(child => child != id)
     if not @nodes[id].has_key_in(left) { @nodes[left].free_keys_taken -= 1 }
-    @score.breaches += @nodes[left].breaches()
+    @add_faults(left, 1)
     @add_calls(left, -@nodes[id].calls)
     @add_kept_calls(id, -@nodes[id].kept_calls)
   }
 
   @nodes[id].parent = menu
   if menu is some(joined) {
-    @score.breaches -= @nodes[joined].breaches()
+    @add_faults(joined, -1)
     @nodes[joined].children.push(id)
     if not @nodes[id].has_key_in(joined) { @nodes[joined].free_keys_taken += 1 }
-    @score.breaches += @nodes[joined].breaches()
+    @add_faults(joined, 1)
     @score.time_ms += @time_added_by(id)
     @add_calls(joined, @nodes[id].calls)
     @add_kept_calls(id, @nodes[id].kept_calls)
   }
 
   @score.moved += @nodes[id].moved()
+  if @max_time_ms is some(limit) { @score.overtime_ms = max(@score.time_ms - limit, 0) }
+}
+
+// Adds what's wrong with one menu to the score, or with a sign of -1 takes it away.
+fn Layout.add_faults(edit self, menu: Id, sign: Int) {
+  @score.breaches += sign * @nodes[menu].breaches()
+  if @max_time_ms is not none and @has_one_choice(menu) { @score.one_choice_menus += sign }
+}
+
+// The main menu may have just one, so it doesn't count.
+fn Layout.has_one_choice(self, menu: Id) -> Bool {
+  menu != main_menu and @nodes[menu].children.size == 1
 }
 
 // Adds calls to a heading and to those above it.

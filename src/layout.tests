@@ -68,6 +68,23 @@ test "a choice with no key left for it is a breach, though its menu has room" {
   expect layout.score.breaches == 1 and layout.nodes[main_menu].children.size == 4
 }
 
+test "once they're avoided, a menu with one choice is worse than any time within the limit" {
+  var policy = Policy { ..bank_policy(), max_keys: 5 }
+  policy.catalog.items["pin"] = destination(3, 900, ["cards"])
+  var layout = bank_layout(policy)
+  slower = layout.score
+  layout.send("pin", "")
+  expect layout.score < slower
+
+  layout.avoid_one_choice_menus(slower.time_ms)
+  quicker = layout.score
+  layout.undo()
+  expect quicker.one_choice_menus == 1 and layout.score < quicker
+
+  layout.avoid_one_choice_menus(slower.time_ms - 1)
+  expect layout.score.overtime_ms == 1 and layout.score > quicker
+}
+
 type SmallId = Size where it <= 6
 
 test "after any moves, the score is the outline's time, and undo restores it" (
@@ -104,6 +121,29 @@ test "after any moves, the score is overspent just if too many routes have chang
   layout.close_emptied()
   expect (layout.score.overspent == 0)
     == is_easy_to_follow(policy.catalog, bank_menu(), layout.outline(), percent)
+
+  layout.undo()
+  expect layout.score == start
+}
+
+test "after any moves, the score counts the headings with one choice, and the time over the limit" (
+  moves: List<(SmallId, SmallId)>,
+) {
+  policy = Policy { ..bank_policy(), max_depth: 3, max_keys: 12 }
+  var layout = bank_layout(policy)
+  limit_ms = layout.score.time_ms
+  layout.avoid_one_choice_menus(limit_ms)
+  start = layout.score
+  for (id, menu) in moves {
+    if id == main_menu or not layout.is_open(menu) or not layout.fits(id, menu) { continue }
+    layout.move(id, menu)
+  }
+
+  layout.close_emptied()
+  offered = layout.outline()
+  expect layout.score.overtime_ms == max(total_ms(policy.catalog, offered) - limit_ms, 0)
+  expect layout.score.one_choice_menus
+    == ["cards", "more"].count(name => offered.count(choice => choice.under.last() == name) == 1)
 
   layout.undo()
   expect layout.score == start
