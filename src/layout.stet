@@ -240,6 +240,16 @@ pub fn Layout.emptied_since(self, mark: Size) -> Id? {
   none
 }
 
+// Returns a heading that has gained or lost a choice since a mark, and now has just one.
+pub fn Layout.left_with_one_since(self, mark: Size) -> Id? {
+  for (id, left) in reverse @journal[mark..] {
+    if @nodes[id].parent is some(menu) and @has_one_choice(menu) { return menu }
+    if left is some(menu) and @has_one_choice(menu) { return menu }
+  }
+
+  none
+}
+
 fn Layout.set_parent(edit self, id: Id, menu: Id?) {
   @score.moved -= @nodes[id].moved()
   if @nodes[id].parent is some(left) {

@@ -120,23 +120,57 @@ fn offered(parents: Map<Text, Text>, heading: Str) -> List<Text> {
   })
 }
 
-// Tries every heading for every name, and every order for every menu.
-pub fn least_total_ms(bank: Input) -> Int? {
-  var totals = List<Int>()
-  try_parents(bank, Map(), edit totals)
-  totals.min()
+// What a script costs its callers. The first field outweighs the second.
+pub data Cost { one_choice_menus: Int, total_ms: Int }
+
+Cost is Ordered
+
+pub fn cost_of(policy: Policy, menu: [Choice]) -> Cost {
+  parents = parents_in(menu)
+  var total_ms = 0
+  for at, choice in menu {
+    listeners = menu[at..]
+      .filter(later => later.under == choice.under)
+      .sum(later => callers(policy, parents, later.name))
+    total_ms += policy.catalog.items[choice.name].prompt_ms * listeners
+  }
+
+  Cost { one_choice_menus: one_choice_menus(parents), total_ms }
+}
+
+// Tries every heading for every name, and every order for every menu. Returns the cost of each way
+// that keeps the rules, however slow.
+pub fn all_costs(bank: Input) -> List<Cost> {
+  var costs = List<Cost>()
+  try_parents(bank, Map(), edit costs)
+  costs
+}
+
+// Returns the least of the costs that are no slower than the current menu.
+pub fn best_of(bank: Input, costs: [Cost]) -> Cost? {
+  current_ms = cost_of(bank.policy, bank.current).total_ms
+  costs.filter(cost => cost.total_ms <= current_ms).min()
 }
 
 // Leaves each choice in its menu, and tries every order.
-pub fn reordered_total_ms(bank: Input) -> Int {
-  parents = Map.of(bank.current, choice => ("{choice.name}", "{choice.under.last() else ""}"))
-  least_menu_ms(bank.policy, parents, "")
+pub fn reordered_cost(bank: Input) -> Cost { least_cost(bank.policy, parents_in(bank.current)) }
+
+fn parents_in(menu: [Choice]) -> Map<Text, Text> {
+  Map.of(menu, choice => ("{choice.name}", "{choice.under.last() else ""}"))
 }
 
-fn try_parents(bank: Input, parents: Map<Text, Text>, edit totals: List<Int>) {
+fn one_choice_menus(parents: Map<Text, Text>) -> Int {
+  headings.count(heading => offered(parents, heading).size == 1)
+}
+
+fn least_cost(policy: Policy, parents: Map<Text, Text>) -> Cost {
+  Cost { one_choice_menus: one_choice_menus(parents), total_ms: least_menu_ms(policy, parents, "") }
+}
+
+fn try_parents(bank: Input, parents: Map<Text, Text>, edit costs: List<Cost>) {
   name = (headings + destinations).get(parents.size) else {
     if is_allowed(bank.policy, parents) and can_be_relearned(bank, parents) {
-      totals.push(least_menu_ms(bank.policy, parents, ""))
+      costs.push(least_cost(bank.policy, parents))
     }
 
     return
@@ -145,7 +179,7 @@ fn try_parents(bank: Input, parents: Map<Text, Text>, edit totals: List<Int>) {
   for parent in [""] + bank.policy.catalog.items[name].approved_under {
     var extended = copy parents
     extended[name] = parent
-    try_parents(bank, extended, edit totals)
+    try_parents(bank, extended, edit costs)
   }
 }
 

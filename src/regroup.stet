@@ -1,11 +1,12 @@
 // Random changes to a layout, for the search to try. Each keeps the approvals, the limit on depth
-// and the reserved keys, but may leave a menu too full, or a reserved heading empty.
+// and the reserved keys, but may leave a menu too full, a reserved heading empty, or a heading with
+// one choice.
 import random { Rng }
 import ./layout { Id, Layout, main_menu }
 import ./repair
 
-// How many more choices one change may move, out of menus that it has filled or into reserved
-// headings that it has emptied.
+// How many more choices one change may move, out of menus that it has filled, into reserved
+// headings that it has emptied, or to mend menus that it has left with one choice.
 const max_knock_on_moves = 6
 
 // How many menus are drawn for a choice before it's left under the heading that's being emptied.
@@ -15,9 +16,12 @@ const scatter_attempts = 4
 // Random moves seldom find a long one, but looking is slow.
 const chain_chance = 0.25
 
+// Under soft limits, how often a change goes on to mend a menu that it has left with one choice.
+const mend_chance = 0.5
+
 // Where nearly every menu is full, the way to a quicker layout may lead through some that are too
 // full. With soft limits, the search can pass through those, and through some that change too many
-// calls' routes.
+// calls' routes or have more menus with one choice.
 pub type Limits = firm | soft
 
 type Neighbors = all | rarer
@@ -28,6 +32,7 @@ pub fn change(edit layout: Layout, limits: Limits, edit rng: Rng) {
   if not layout.nodes[id].is_movable() { return }
 
   mark = layout.mark()
+  one_choice_menus = layout.score.one_choice_menus
   match rng.below(8) {
     0 => scatter(edit layout, id, edit rng)
     1 => gather(edit layout, id, :all, edit rng)
@@ -41,6 +46,10 @@ pub fn change(edit layout: Layout, limits: Limits, edit rng: Rng) {
       evict(edit layout, crowded, limits, edit rng)
     } else if layout.emptied_since(mark) is some(heading) {
       refill(edit layout, heading, edit rng)
+    } else if layout.score.one_choice_menus > one_choice_menus
+        and (limits is :firm or rng.chance(mend_chance))
+        and layout.left_with_one_since(mark) is some(heading) {
+      fill_or_drop(edit layout, heading, edit rng)
     } else {
       return
     }
@@ -59,7 +68,8 @@ fn evict(edit layout: Layout, crowded: Id, limits: Limits, edit rng: Rng) {
   _ = relocate(edit layout, evicted, edit rng)
 }
 
-// A reserved heading can't close, so its last choice can only leave if another takes its place.
+// Moves another choice under a heading. A reserved one can't close, so its last choice can only
+// leave if another takes its place.
 fn refill(edit layout: Layout, heading: Id, edit rng: Rng) {
   var candidates = List<Id>()
   for id, node in layout.nodes {
@@ -67,6 +77,17 @@ fn refill(edit layout: Layout, heading: Id, edit rng: Rng) {
   }
 
   if rng.choice(candidates) is some(id) { _ = move_if_fits(edit layout, id, heading) }
+}
+
+// Gives a heading a second choice, or puts its only one in its place. That one can't be reserved
+// unless the heading is.
+fn fill_or_drop(edit layout: Layout, heading: Id, edit rng: Rng) {
+  if layout.nodes[heading].is_reserved or rng.chance(0.5) {
+    return refill(edit layout, heading, edit rng)
+  }
+
+  menu = layout.nodes[heading].parent else panic("a heading with a choice is in a menu")
+  layout.move(layout.nodes[heading].children[0], menu)
 }
 
 // Moves a choice to the main menu or under one of its approved headings, and opens that heading

@@ -1,6 +1,6 @@
 import ./input { Input }
 import ./menu { Catalog, Item, total_ms }
-import ./model { least_total_ms, random_bank, staged_bank }
+import ./model { all_costs, random_bank, staged_bank }
 import ./policy { Policy, find_breach }
 import ./samples { destination, heading, outline }
 
@@ -32,7 +32,7 @@ test "on small banks, everything is fitted in if there's any way to" {
   for seed in 0..100 {
     var bank = random_bank(u64(seed))
     bank.policy.reserved_choices.clear()  // A reserved heading could be left empty.
-    is_possible = least_total_ms(bank) is not none
+    is_possible = not all_costs(bank).is_empty()
     expect (seed, repaired(bank, 2000) is not none) == (seed, is_possible)
     if is_possible { possible += 1 }
   }

@@ -1,9 +1,10 @@
-// Looks for the menu with the least listening time, by simulated annealing. It always draws the
-// same random numbers, so the same input gives the same menu.
+// Looks for the menu with the least listening time and no heading with just one choice, by
+// simulated annealing. It always draws the same random numbers, so the same input gives the same
+// menu.
 import random { Rng }
 import ./input { Input }
 import ./layout { Id, Layout, Score, main_menu }
-import ./menu { Choice }
+import ./menu { Choice, total_ms }
 import ./regroup { Limits }
 import ./repair
 
@@ -18,30 +19,56 @@ const max_penalty_ratio = 1000.0  // The highest penalty, over a round's first t
 const max_soft_choices = 80       // A larger bank gets no more steps, since each is slower there.
 const max_soft_breaches = 3       // A bank that's further from fitting isn't worth the time.
 
-// What soft limits charge for each breach, and for each call that's overspent.
-type Penalties { breach_ms: F64, overspent_ms: F64 }
+// What soft limits charge for each breach, each call that's overspent and each menu with one
+// choice.
+type Penalties { breach_ms: F64, overspent_ms: F64, one_choice_ms: F64 }
 
 // Returns the best menu that was found, or none if none of them kept the rules. In each round,
 // `effort` changes are tried for each destination and heading.
 pub fn propose(input: Input, effort: Size = full_effort) -> List<Choice>? {
-  current = try Layout.of_current(input.policy, input.current, input.relearn)
-  var layout = copy current, rng = random.new(1)
-  steps = effort * layout.nodes.size
-  improve(edit layout, steps, :firm, edit rng)
-  if layout.score.breaches > 0 and repair.fit_everything(current, steps, edit rng) is some(fitted) {
+  var current = try Layout.of_current(input.policy, input.current, input.relearn)
+  var rng = random.new(1)
+  var layout = try quickest(current, effort, edit rng)
+
+  // Being rid of a menu with one choice is worth any of the saving, but no more than that.
+  current_ms = total_ms(input.policy.catalog, input.current)
+  layout.avoid_one_choice_menus(current_ms)
+  if layout.score.one_choice_menus == 0 or layout.score.overtime_ms > 0 { return layout.outline() }
+
+  // The search goes on from the current menus if they're better, so that it can't end up worse.
+  descend(edit layout)
+  current.avoid_one_choice_menus(current_ms)
+  if current.score < layout.score { layout = current }
+
+  improve(edit layout, effort, :firm, edit rng)
+  improve(edit layout, effort, :soft, edit rng)
+  layout.outline()
+}
+
+// Returns the quickest layout that was found to keep the rules, however few choices its menus have.
+fn quickest(current: Layout, effort: Size, edit rng: Rng) -> Layout? {
+  var layout = copy current
+  improve(edit layout, effort, :firm, edit rng)
+  if layout.score.breaches > 0
+      and repair.fit_everything(current, effort * layout.nodes.size, edit rng) is some(fitted) {
     layout = fitted
-    improve(edit layout, steps, :firm, edit rng)
+    improve(edit layout, effort, :firm, edit rng)
   }
 
   // Soft limits come last, since by themselves they do worse on large banks with many approvals.
-  if layout.score.breaches <= max_soft_breaches {
-    improve(edit layout, min(steps, effort * max_soft_choices), :soft, edit rng)
-  }
+  if layout.score.breaches <= max_soft_breaches { improve(edit layout, effort, :soft, edit rng) }
 
-  if layout.score.keeps_rules() { layout.outline() } else { none }
+  if layout.score.keeps_rules() { layout } else { none }
 }
 
-fn improve(edit layout: Layout, steps: Int, limits: Limits, edit rng: Rng) {
+fn improve(edit layout: Layout, effort: Size, limits: Limits, edit rng: Rng) {
+  choices = if limits is :soft {
+    min(layout.nodes.size, max_soft_choices)
+  } else {
+    layout.nodes.size
+  }
+
+  steps = effort * choices
   descend(edit layout)
   for _ in 0..rounds {
     temperature = F64(layout.score.time_ms) / F64(layout.nodes.size)
@@ -65,6 +92,7 @@ fn anneal(edit layout: Layout, steps: Int, first_temperature: F64, limits: Limit
   var penalties = Penalties {
     breach_ms: first_temperature,
     overspent_ms: first_temperature / all_calls,
+    one_choice_ms: first_temperature,
   }
 
   for _ in 0..steps {
@@ -85,12 +113,15 @@ fn anneal(edit layout: Layout, steps: Int, first_temperature: F64, limits: Limit
 
     temperature *= cooling
 
-    // Under soft limits, this keeps the layout near the edge of what's allowed.
+    // Under soft limits, this keeps the layout near the edge of what's allowed. Once the time is
+    // over its limit, a menu with one choice may be what it takes to get back under.
+    unwanted = if layout.score.overtime_ms > 0 { 0 } else { layout.score.one_choice_menus }
     highest = first_temperature * max_penalty_ratio
     penalties = Penalties {
       breach_ms: adjusted(penalties.breach_ms, layout.score.breaches).clamp(temperature, highest),
       overspent_ms: adjusted(penalties.overspent_ms, layout.score.overspent)
         .clamp(temperature / all_calls, highest),
+      one_choice_ms: adjusted(penalties.one_choice_ms, unwanted).clamp(temperature, highest),
     }
   }
 
@@ -101,16 +132,17 @@ fn adjusted(penalty_ms: F64, faults: Int) -> F64 {
   penalty_ms * if faults > 0 { penalty_step } else { 1.0 / penalty_step }
 }
 
-// A change may cost some time, and the more so the hotter it is. It may never add a breach, or
-// overspend.
+// A change may cost some time, even beyond the limit, and the more so the hotter it is. It may
+// never add a breach or a menu with one choice, or overspend.
 fn is_accepted(before: Score, after: Score, temperature: F64, edit rng: Rng) -> Bool {
-  if after <= before { return true }
+  if temperature == 0.0 { return after <= before }
+  if Score { ..after, overtime_ms: 0 } <= Score { ..before, overtime_ms: 0 } { return true }
   if after.breaches > before.breaches or after.overspent > before.overspent { return false }
-  if temperature == 0.0 { return false }
+  if after.one_choice_menus > before.one_choice_menus { return false }
   rng.chance((F64(before.time_ms - after.time_ms) / temperature).exp())
 }
 
-// Like `is_accepted`, but a breach or an overspent call only counts as some more listening time.
+// Like `is_accepted`, but each of those faults only counts as some more listening time.
 fn is_worth_its_penalty(
   before: Score,
   after: Score,
@@ -121,6 +153,7 @@ fn is_worth_its_penalty(
   cost_ms = F64(after.time_ms - before.time_ms)
     + penalties.breach_ms * F64(after.breaches - before.breaches)
     + penalties.overspent_ms * F64(after.overspent - before.overspent)
+    + penalties.one_choice_ms * F64(after.one_choice_menus - before.one_choice_menus)
   cost_ms <= 0.0 or rng.chance((-cost_ms / temperature).exp())
 }
 

@@ -1,5 +1,4 @@
 Main menu
-  For pin, press 9.             -> pin
   For cards, press 8.           -> Menu 8
   For branch 1, press 1.        -> branch 1
   For branch 2, press 2.        -> branch 2
@@ -13,6 +12,7 @@ Main menu
   To hang up, press #.
 
 Menu 8: cards
+  For pin, press 1.             -> pin
   For limit, press 2.           -> limit
   For an agent, press 0.
   To hear this again, press *.
@@ -20,18 +20,16 @@ Menu 8: cards
 
 Average wait over 100 calls
   Current menu  8.340 s
-  New menu      3.300 s
+  New menu      3.860 s
 
 Destinations that take longer to reach
-  Destination  Calls  Current       New
-  branch 1         7  1.000 s   4.000 s
-  branch 2         6  2.000 s   5.000 s
-  branch 3         5  3.000 s   6.000 s
-  branch 4         4  4.000 s   7.000 s
-  branch 5         3  5.000 s   8.000 s
-  branch 6         2  6.000 s   9.000 s
-  branch 7         1  7.000 s  10.000 s
+  Destination  Calls  Current      New
+  branch 1         7  1.000 s  3.000 s
+  branch 2         6  2.000 s  4.000 s
+  branch 3         5  3.000 s  5.000 s
+  branch 4         4  4.000 s  6.000 s
+  branch 5         3  5.000 s  7.000 s
+  branch 6         2  6.000 s  8.000 s
+  branch 7         1  7.000 s  9.000 s
 
-Keys change for 42 of 100 calls (42%)
-  Destination  Calls  Current  New  Old keys reach
-  pin             42  8-1      9    nothing
+No destination's keys change.

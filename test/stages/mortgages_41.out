@@ -6,10 +6,10 @@ Main menu
 Menu 3: mortgages
   For repaying, press 3.  -> repaying
   For applying, press 2.  -> applying
-  For arrears, press 1.   -> arrears
 
 Menu 2: borrowing
-  For loans, press 1.  -> loans
+  For loans, press 1.    -> loans
+  For arrears, press 3.  -> arrears
 
 Average wait over 99 calls
   Current menu  6.414 s
@@ -23,4 +23,4 @@ Keys change for 40 of 99 calls (41%)
   Destination  Calls  Current  New  Old keys reach
   applying        19  2-2-2    3-2  nothing
   repaying        21  2-2-3    3-3  nothing
-  arrears          0  2-2-1    3-1  nothing
+  arrears          0  2-2-1    2-3  nothing
