@@ -122,6 +122,73 @@ test "anything but a whole number from 0 to 100 gives exit code 2" {
   expect Stdout.out == "" and Log.lines[0].contains("--relearn")
 }
 
+const dropped_json: Str = embed "../test/one_choice/dropped.json"
+const dropped_report: Str = embed "../test/one_choice/dropped.out"
+
+test "a short heading isn't used to hide one long prompt" {
+  calls = "destination,calls\nbalance,100\npayments,20\nstatements,10\nadvice,30\n"
+  expect run_on(dropped_json, calls) == 0
+  expect Stdout.out == dropped_report
+}
+
+const second_choice_json: Str = embed "../test/one_choice/second_choice.json"
+const second_choice_report: Str = embed "../test/one_choice/second_choice.out"
+
+test "a heading gets a second choice where that's quicker than dropping it" {
+  calls = "destination,calls\nbalance,100\npayments,20\nstatements,10\nadvice,30\narrears,4\n"
+  expect run_on(second_choice_json, calls) == 0
+  expect Stdout.out == second_choice_report
+}
+
+const in_current_json: Str = embed "../test/one_choice/in_current.json"
+const in_current_report: Str = embed "../test/one_choice/in_current.out"
+
+test "a current menu with one choice goes, though just reordering would be quicker" {
+  calls = "destination,calls\nbalance,100\npayments,20\nstatements,10\nadvice,30\n"
+  expect run_on(in_current_json, calls, ["--relearn", "25"]) == 0
+  expect Stdout.out == in_current_report
+}
+
+const nested_json: Str = embed "../test/one_choice/nested.json"
+const nested_report: Str = embed "../test/one_choice/nested.out"
+
+test "a heading counts as a choice, and isn't left as the only one" {
+  calls = "destination,calls\nbalance,47\nloans,15\napplying,18\nrepaying,20\n"
+  expect run_on(nested_json, calls, ["--relearn", "15"]) == 0
+  expect Stdout.out == nested_report
+}
+
+const no_saving_json: Str = embed "../test/one_choice/no_saving.json"
+const no_saving_report: Str = embed "../test/one_choice/no_saving.out"
+const no_saving_next_report: Str = embed "../test/one_choice/no_saving_next.out"
+
+test "a menu with one choice goes even if that saves no time, and isn't saved" {
+  calls = "destination,calls\nbalance,60\npayments,40\n"
+  expect run_on(no_saving_json, calls, ["--relearn", "0", "--save", "next.json"]) == 0
+  expect Stdout.out == no_saving_report
+
+  expect run_on(io.read_text("next.json"), calls) == 0
+  expect Stdout.out == no_saving_report + no_saving_next_report
+}
+
+const main_menu_json: Str = embed "../test/one_choice/main_menu.json"
+const main_menu_report: Str = embed "../test/one_choice/main_menu.out"
+
+test "the main menu may have just one choice" {
+  calls = "destination,calls\nlost card,12\n"
+  expect run_on(main_menu_json, calls) == 0
+  expect Stdout.out == main_menu_report
+}
+
+test "a menu with one choice stays if the rules leave no way to be rid of it" {
+  reserved =
+    main_menu_json.replace(`"name": "cards", "menu"`, `"name": "cards", "reserved": true, "menu"`)
+  (source, percent) = each((reserved, "100"), ("{main_menu_json}", "99"))
+  expect run_on(source, "destination,calls\nlost card,12\n", ["--relearn", percent]) == 0
+  expect Stdout.out.contains("Menu 1: cards") and Stdout.out.contains("it's unchanged")
+  expect Log.lines.is_empty()
+}
+
 const later_report: Str = embed "../test/stages/later_80.out"
 
 test "next month starts from the saved menu, where a retired key is free again" {

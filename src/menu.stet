@@ -89,3 +89,22 @@ pub fn total_ms(catalog: Catalog, menu: [Choice]) -> Int {
 
   total
 }
+
+// How many headings open a menu that has only one choice. The main menu doesn't count.
+pub spec fn exact_one_choice_menus(menu: [Choice]) -> Int {
+  menu.count(
+    choice => choice.under.size > 0 and menu.count(other => other.under == choice.under) == 1
+  )
+}
+
+pub fn one_choice_menus(menu: [Choice]) -> Int {
+  claim result == exact_one_choice_menus(menu)
+
+  var total = 0
+  for choice in menu {
+    if choice.under.is_empty() { continue }
+    if menu.count(other => other.under == choice.under) == 1 { total += 1 }
+  }
+
+  total
+}

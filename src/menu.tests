@@ -21,3 +21,10 @@ test "the total counts each destination's wait once for each call" {
   expect total_ms(bank_catalog(), bank_menu()) == 10 * 4000 + 5 * 9000 + 20 * 14_000 + 100 * 7000
   expect total_ms(bank_catalog(), []) == 0
 }
+
+test "headings and destinations both count as choices, and the main menu may have just one" {
+  expect one_choice_menus([]) == 0 and one_choice_menus(outline(["1 pin"])) == 0
+  expect one_choice_menus(outline(["1 cards", "1 cards/more", "1 cards/more/pin"])) == 2
+  expect one_choice_menus(outline(["1 cards", "1 cards/more", "1 cards/more/pin", "2 cards/lost"]))
+    == 1
+}

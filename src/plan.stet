@@ -1,7 +1,7 @@
 // The menu that will be printed. Nothing is proved about the search, so its proposal is checked
 // here, and the claims say that no Plan can skip that check.
 import ./input { Input }
-import ./menu { Catalog, Choice, exact_total, exact_wait, total_ms, wait_ms }
+import ./menu { Catalog, Choice, exact_total, exact_wait, one_choice_menus, total_ms, wait_ms }
 import ./policy { Breach, Policy, find_breach, keeps_rules }
 import ./relearn {
   Percent, is_easy_to_follow, is_within_share, keys_keep_meanings, known_keys_lead_nowhere_else,
@@ -80,7 +80,9 @@ pub fn Plan.choose(input: Input, proposal: List<Choice>?) -> Plan {
     }
 
     saved_ms = total_ms(policy.catalog, current) - total_ms(policy.catalog, menu)
-    if saved_ms > 0 or (saved_ms == 0 and current_breach is not none) {
+    removed = one_choice_menus(current) - one_choice_menus(menu)
+    is_better = removed > 0 or (removed == 0 and saved_ms > 0)
+    if saved_ms >= 0 and (is_better or current_breach is not none) {
       return Plan { policy, current, relearn, menu }
     }
   }

@@ -77,6 +77,24 @@ test "a menu that breaks a rule is replaced by one that's as quick, but never by
   expect Plan.choose(moved, renumbered()).menu == renumbered()
 }
 
+test "a menu with one choice goes for no saving, but never for a loss" {
+  var policy = Policy { ..bank_policy(), max_keys: 5 }
+  policy.catalog.items["loans"].kind = :destination(0)
+  current = outline(["1 balance", "2 lost", "3 pin", "4 more", "1 more/loans"])
+  as_quick = outline(["1 balance", "2 lost", "3 pin", "4 loans"])
+  expect Plan.choose(Input { policy, current }, as_quick).menu == as_quick
+  expect Plan.choose(Input { policy, current }, slower()).menu == current
+}
+
+test "a menu with one choice is never brought in for a saving, unless a broken rule needs it" {
+  promoted = outline(["1 balance", "2 lost", "3 cards", "1 cards/pin", "4 loans"])
+  var roomy = Input { ..bank(), policy: Policy { ..bank_policy(), max_keys: 5 } }
+  expect Plan.choose(roomy, promoted).menu == bank_menu()
+
+  roomy.policy.catalog.items["lost"].approved_under.clear()
+  expect Plan.choose(roomy, promoted).menu == promoted
+}
+
 test "a proposal that breaks a rule is never taken, however quick it is" {
   sim.allow_panics(1)
   expect tasks.isolated(() => Plan.choose(bank(), outline(["1 balance"]))) fails tasks.StopReport {
@@ -86,13 +104,13 @@ test "a proposal that breaks a rule is never taken, however quick it is" {
 }
 
 test "nor is one that reuses a key or changes too many, if relearning is limited" {
-  promoted = outline(["3 balance", "4 lost", "2 cards", "1 cards/pin", "1 loans"])
+  promoted = outline(["3 balance", "4 lost", "1 loans", "5 pin"])
   roomy = Input { ..bank(), policy: Policy { ..bank_policy(), max_keys: 5 } }
-  expect Plan.choose(Input { ..roomy, relearn: 15 }, promoted).menu == promoted
+  expect Plan.choose(Input { ..roomy, relearn: 19 }, promoted).menu == promoted
 
   sim.allow_panics(2)
   expect tasks.isolated(
-    () => Plan.choose(Input { ..roomy, relearn: 14 }, promoted)
+    () => Plan.choose(Input { ..roomy, relearn: 18 }, promoted)
   ) fails tasks.StopReport { reason: :panic, .. }
   expect tasks.isolated(
     () => Plan.choose(Input { ..roomy, relearn: 100 }, quicker())
