@@ -8,7 +8,7 @@ import ./input { BadInput, Input }
 import ./menu { Catalog, Choice }
 import ./menu_file
 import ./old_module
-import ./plan { Plan }
+import ./plan { Plan, is_better }
 import ./policy { keeps_rules }
 import ./relearn { Percent }
 import ./report { Totals }
@@ -129,16 +129,18 @@ fn run(options: Options) {
     }
   }
 
-  // The search is made on those files, and the menu that's reported is as quick as what it found.
+  // The search is made on those files, and the menu that's reported is as good as what it found,
+  // unless that's slower than the current menu.
   claim if succeeds {
     any read_input(_) returned read {
       any search.propose(searched, _) returned proposal {
         any report.write(reported, _) returned _ {
           identical(searched, read)
-            and if proposal is some(found) {
-              menu.exact_total(read.policy.catalog, reported.menu)
-                <= menu.exact_total(read.policy.catalog, found)
-            }
+            and if proposal is some(found)
+                and menu.exact_total(read.policy.catalog, found)
+                  <= menu.exact_total(read.policy.catalog, read.current) {
+                    not is_better(read.policy.catalog, found, reported.menu)
+                  }
         }
       }
     }

@@ -1,7 +1,10 @@
 // The menu that will be printed. Nothing is proved about the search, so its proposal is checked
 // here, and the claims say that no Plan can skip that check.
 import ./input { Input }
-import ./menu { Catalog, Choice, exact_total, exact_wait, one_choice_menus, total_ms, wait_ms }
+import ./menu {
+  Catalog, Choice, exact_one_choice_menus, exact_total, exact_wait, one_choice_menus, total_ms,
+  wait_ms,
+}
 import ./policy { Breach, Policy, find_breach, keeps_rules }
 import ./relearn {
   Percent, is_easy_to_follow, is_within_share, keys_keep_meanings, known_keys_lead_nowhere_else,
@@ -16,6 +19,10 @@ pub type Plan {
 }
   claim keeps_rules(@policy, @menu)
   claim exact_total(@policy.catalog, @menu) <= exact_total(@policy.catalog, @current)
+  claim if keeps_rules(@policy, @current) {
+    exact_one_choice_menus(@menu) <= exact_one_choice_menus(@current)
+  }
+
   claim if @relearn is some(percent) and @menu != @current {
     keys_keep_meanings(@current, @menu)
       and is_within_share(@policy.catalog, @current, @menu, percent)
@@ -36,6 +43,21 @@ pub proof fn regulars_can_follow(plan: Plan, percent: Percent, keys: [Text]) {
   }
 }
 
+// Callers are better off with `menu`: it has fewer headings with one choice, or else as few and is
+// quicker.
+pub spec fn is_better(catalog: Catalog, menu: [Choice], other: [Choice]) -> Bool {
+  exact_one_choice_menus(menu) < exact_one_choice_menus(other)
+    or (exact_one_choice_menus(menu) == exact_one_choice_menus(other)
+      and exact_total(catalog, menu) < exact_total(catalog, other))
+}
+
+// Whatever a caller picks after the main menu, they could have picked something else there.
+spec fn always_has_a_choice(menu: [Choice]) -> Bool {
+  every choice in menu {
+    choice.under.size == 0 or menu.count(other => other.under == choice.under) >= 2
+  }
+}
+
 // The current menu breaks a rule, and nothing was found to replace it.
 pub data NoMenu { breach: Breach }
 
@@ -46,12 +68,11 @@ pub fn Plan.choose(input: Input, proposal: List<Choice>?) -> Plan {
       and result.relearn == input.relearn
   }
 
-  // A menu that keeps the rules is never refused, and callers only have to relearn it for a saving.
+  // A menu that keeps the rules is never refused, and callers only have to relearn it for a gain.
   claim if keeps_rules(input.policy, input.current) {
     succeeds
       and (result.menu == input.current
-        or exact_total(input.policy.catalog, result.menu)
-          < exact_total(input.policy.catalog, input.current))
+        or is_better(input.policy.catalog, result.menu, input.current))
   }
 
   // A menu that breaks one is only refused if nothing as quick was proposed.
@@ -61,11 +82,23 @@ pub fn Plan.choose(input: Input, proposal: List<Choice>?) -> Plan {
     succeeds
   }
 
-  // A saving is never passed over.
+  // A gain is never passed over, unless it would make the calls listen for longer.
   claim if proposal is some(menu)
       and exact_total(input.policy.catalog, menu)
-        < exact_total(input.policy.catalog, input.current) {
+        <= exact_total(input.policy.catalog, input.current)
+      and (is_better(input.policy.catalog, menu, input.current)
+        or not keeps_rules(input.policy, input.current)) {
     succeeds and result.menu == menu
+  }
+
+  // I always have something to choose between, if the current menu or the proposal shows a way.
+  claim if succeeds
+      and ((keeps_rules(input.policy, input.current) and always_has_a_choice(input.current))
+        or (proposal is some(menu)
+          and always_has_a_choice(menu)
+          and exact_total(input.policy.catalog, menu)
+            <= exact_total(input.policy.catalog, input.current))) {
+    always_has_a_choice(result.menu)
   }
 
   Input { policy, current, relearn } = input
@@ -81,8 +114,8 @@ pub fn Plan.choose(input: Input, proposal: List<Choice>?) -> Plan {
 
     saved_ms = total_ms(policy.catalog, current) - total_ms(policy.catalog, menu)
     removed = one_choice_menus(current) - one_choice_menus(menu)
-    is_better = removed > 0 or (removed == 0 and saved_ms > 0)
-    if saved_ms >= 0 and (is_better or current_breach is not none) {
+    is_gain = removed > 0 or (removed == 0 and saved_ms > 0)
+    if saved_ms >= 0 and (is_gain or current_breach is not none) {
       return Plan { policy, current, relearn, menu }
     }
   }
