@@ -2,6 +2,7 @@
 
 A bank is the contents of a menu file, and its calls are rows of (destination, count). The checks are
 written from SPEC.md, NOTES.md and README.md, and know only the files and the printed text."""
+import copy
 import csv
 import json
 import os
@@ -106,6 +107,10 @@ def menus_by_heading(bank, menu):
     return {name: choices for name, choices in ({None: menu} | submenus).items() if choices}
 
 
+def one_choice_headings(bank, menu):
+    return [name for name, choices in menus_by_heading(bank, menu).items() if name and len(choices) == 1]
+
+
 def relearned_calls(bank, rows, menu):
     old, new = routes(bank, bank["menu"]), routes(bank, menu)
     return sum(count for name, count in rows if old[name] != new[name])
@@ -133,6 +138,48 @@ def check_relearning(bank, rows, menu, percent):
             assert choice["key"] == (known.get(choice["name"]) or next(free, None)), f"the key of {choice['name']}"
         rates = [Fraction(calls[choice["name"]], prompt_ms(items[choice["name"]])) for choice in choices]
         assert rates == sorted(rates, reverse=True), f"the order under {heading}"
+
+
+def with_move(bank, menu, name, heading, relearn):
+    """Returns a copy in which a choice has moved to a heading's menu, or None if there's no key for it.
+
+    It takes the place of its own heading if that's there and has nothing else, and otherwise goes last."""
+    menu = copy.deepcopy(menu)
+    menus = menus_by_heading(bank, menu)
+    source, choice = next((choices, each) for choices in menus.values() for each in choices if each["name"] == name)
+    source.remove(choice)
+    target = menus[heading]
+    at = next((at for at, each in enumerate(target) if each.get("menu") == []), len(target))
+    del target[at : at + 1]
+
+    today = [] if relearn is None else menus_by_heading(bank, bank["menu"]).get(heading, [])
+    keys = [each["key"] for each in today if each["name"] == name] + free_keys(bank, today + target)
+    if not keys:
+        return None
+    target.insert(at, choice | {"key": keys[0]})
+    return menu
+
+
+def check_that_no_menu_is_needless(bank, rows, menu, relearn):
+    """Tries to be rid of each menu with one choice, by dropping its heading or giving it a second."""
+    left = one_choice_headings(bank, menu)
+    assert breaches(bank, bank["menu"]) or len(left) <= len(one_choice_headings(bank, bank["menu"])), left
+
+    items = entries(bank)
+    stops = {stop.choice["name"]: stop for stop in dial(items, menu)}
+    allowed_calls = Fraction(100 if relearn is None else relearn, 100) * sum(count for _, count in rows)
+    for heading in left:
+        above, only = stops[heading].under, stops[heading].choice["menu"][0]["name"]
+        approved = {name for name in stops if heading in items[name].get("approved_under", [])} - {*above, only}
+        for name, to in [(only, above[-1] if above else None)] + [(name, heading) for name in sorted(approved)]:
+            other = with_move(bank, menu, name, to, relearn)
+            assert not (
+                other
+                and not breaches(bank, other)
+                and len(one_choice_headings(bank, other)) < len(left)
+                and total_ms(bank, rows, other) <= total_ms(bank, rows, bank["menu"])
+                and relearned_calls(bank, rows, other) <= allowed_calls
+            ), f"{heading} needn't have one choice, since {name} could move"
 
 
 def read_script(bank, sections):
@@ -195,7 +242,8 @@ def check_report(bank, rows, report):
     before_ms, after_ms = total_ms(bank, rows, bank["menu"]), total_ms(bank, rows, menu)
     is_unchanged = without_marks(menu) == without_marks(bank["menu"])
     assert after_ms <= before_ms, "the calls listen for longer"
-    assert after_ms < before_ms or is_unchanged or breaches(bank, bank["menu"]), "it changed for no saving"
+    is_gain = after_ms < before_ms or len(one_choice_headings(bank, menu)) < len(one_choice_headings(bank, bank["menu"]))
+    assert is_gain or is_unchanged or breaches(bank, bank["menu"]), "it changed for no gain"
 
     calls = Counter()
     for name, count in rows:
@@ -242,6 +290,7 @@ def new_menu(bank, rows, relearn=None):
     menu = check_report(bank, rows, ended.stdout)
     assert without_marks(saved["menu"]) == without_marks(menu), "the saved menu isn't the printed one"
     assert rules(saved) == rules(bank), "the saved rules differ"
+    check_that_no_menu_is_needless(bank, rows, menu, relearn)
     if relearn is not None:
         check_relearning(bank, rows, menu, relearn)
     return menu

@@ -1,5 +1,9 @@
 #!/usr/bin/env python3
-"""Compares the menus of --relearn with the best that there are, on banks of 20 to 54 destinations."""
+"""Compares the menus of --relearn with the best that there are, on banks of 20 to 54 destinations, and
+tries the example."""
+import csv
+import json
+import pathlib
 import random
 
 import caller
@@ -17,3 +21,9 @@ for size in [20, 30, 42, 54]:
         best_ms = min(total_ms for relearned, total_ms in stages if 100 * relearned <= percent * all_calls)
         excess = caller.total_ms(bank, rows, caller.new_menu(bank, rows, percent)) / best_ms - 1
         assert 0 <= excess <= MAX_EXCESS, f"{size} destinations at {percent}%: {excess:.3%} over the best"
+
+# At this share, the example's quickest script has nothing but Personal loans under Borrowing.
+example = pathlib.Path(__file__).parent.parent / "example"
+bank = json.loads((example / "menu.json").read_text())
+rows = [(name, int(count)) for name, count in csv.reader((example / "calls.csv").read_text().splitlines()[1:])]
+assert not caller.one_choice_headings(bank, caller.new_menu(bank, rows, 20))

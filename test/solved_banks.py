@@ -1,6 +1,7 @@
 """Makes banks of a real size whose best menu is known, without the program's help.
 
-Each function returns a bank, its calls, and the least total of any menu that keeps its rules."""
+Each function returns a bank, its calls, and the least total of any menu that keeps its rules and
+has no heading with one choice. Its current menu has none either."""
 import itertools
 import math
 
@@ -76,7 +77,7 @@ def planted(rng, size, keeps_rules):
         "menu": current,
     }
     approve(caller.entries(bank), with_keys(best) + (current if keeps_rules else []))
-    assert not caller.breaches(bank, with_keys(best))
+    assert not caller.breaches(bank, with_keys(best)) and not caller.one_choice_headings(bank, with_keys(best))
     assert caller.total_ms(bank, rows, with_keys(best)) == total_ms(pattern)
     return bank, rows, total_ms(pattern)
 
@@ -118,8 +119,10 @@ def least_total_ms(items, rows, top, kept=()):
         at_least_ms = sum(calls[name] * lengths[name] for name in left) + sum(
             menu_ms([(lengths[name], count) for name, count in callers.items()]) for callers in menus.values()
         )
-        if at_least_ms >= best_ms or not left:
-            return min(at_least_ms, best_ms)
+        if at_least_ms >= best_ms or sum(len(callers) == 1 for callers in menus.values()) > len(left):
+            return best_ms
+        if not left:
+            return at_least_ms
 
         for route in routes[left[0]]:
             grown = {heading: dict(callers) for heading, callers in menus.items()}

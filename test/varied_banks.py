@@ -74,6 +74,11 @@ def features(bank, menu):
         yield "a repair"
     if caller.without_marks(menu) == caller.without_marks(bank["menu"]):
         yield "no change"
+    left = caller.one_choice_headings(bank, menu)
+    if left:
+        yield "a menu with one choice that stays"
+    if len(left) < len(caller.one_choice_headings(bank, bank["menu"])):
+        yield "a menu with one choice that goes"
 
     new_routes = caller.routes(bank, menu)
     for name, route in caller.routes(bank, bank["menu"]).items():
@@ -108,4 +113,4 @@ if __name__ == "__main__":
             error.add_note(f"seed {seed}")
             raise
 
-    assert len(seen) == 15 and min(seen.values()) >= 3, seen
+    assert len(seen) == 17 and min(seen.values()) >= 3, seen

@@ -1,5 +1,5 @@
 #!/usr/bin/env python3
-"""Dials through the reports of --relearn for 100 small banks, which use all that the files can say."""
+"""Dials through the reports of --relearn for 150 small banks, which use all that the files can say."""
 import random
 from collections import Counter
 
@@ -14,6 +14,8 @@ def features(bank, menu):
         return
     if caller.breaches(bank, bank["menu"]):
         yield "a repair"
+    if caller.one_choice_headings(bank, menu):
+        yield "a menu with one choice that stays"
 
     today = caller.menus_by_heading(bank, bank["menu"])
     for heading, choices in caller.menus_by_heading(bank, menu).items():
@@ -27,7 +29,7 @@ def features(bank, menu):
 
 
 seen = Counter()
-for seed in range(100):
+for seed in range(150):
     rng = random.Random(seed)
     bank, rows = random_bank(rng)
     try:
@@ -36,4 +38,4 @@ for seed in range(100):
         error.add_note(f"seed {seed}")
         raise
 
-assert len(seen) == 6 and min(seen.values()) >= 3, seen
+assert len(seen) == 7 and min(seen.values()) >= 3, seen
