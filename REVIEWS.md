@@ -83,3 +83,45 @@ README.md or NOTES.md names each of these. They were tried, and could hurt a use
 - A menu file cut short, the two files swapped, and both read from pipes. `--save` through a link, to
   standard output, over each input, and with standard output closed.
 - 729 destinations, each approved under all 90 headings, took 53 s.
+
+## 2027-01-09, a second review, at commit 4fa55ac
+No new bug was found. The bug above is still there, since the code hasn't changed. This review looked
+at larger banks with `--relearn`, at rules that change between stages, and at how a run is stopped.
+
+### More known gaps, for the owner to decide
+README.md or NOTES.md allows each of these. They were tried, and could hurt a user.
+1. **Once a menu has been saved, a stricter rule can leave you with no script.** Run the example with
+   `--save next.json`, withdraw the approval of Close an account under Accounts, and run next.json.
+   The exit code is 1, though a menu that keeps the new rule takes 6.950 s against 6.949 s. It's the
+   same for each of the 17 approvals that the saved menu uses. That follows from "never increases",
+   but you then have to mend the menu by hand. Should a repair be allowed to cost time?
+2. **A row that's missing from the calls file gets no warning, and escapes `--relearn`.** Delete the
+   example's row for Balance (9,800 calls), and use `--relearn 10`. Its keys change from 1-7 to 8, which
+   is counted as 0 calls. A calls file that's cut short is taken as whole too, even in the middle of a
+   count. Should the report name the destinations that have no row?
+3. **An edit that's made during a run is lost to `--save`.** With `menu.json calls.csv --save menu.json`
+   on 120 destinations, `max_depth` was lowered in menu.json while the search ran. The run put the old
+   limit back, with exit code 0 and no remark.
+4. **With `--relearn`, exit code 1 can be given at the least share that would do.** It was for 1 of 91
+   banks of 25 to 200 destinations whose `max_keys` had just been lowered. That one had 200, and was
+   refused at 14 though a menu exists. It was repaired at 15.
+
+### What else was tried
+In the first four items, no better menu than the program's turned up, and the reports and saved files
+passed test/caller.py.
+- The example with lower limits or an approval withdrawn: 57 variants, at 15 shares each.
+- About 2,000 banks of 14 to 45 destinations, each built around a known menu and given just the share
+  that it needs. Half only just fit. The rest included second stages and menus with one choice.
+- 438 banks of 13 to 120, compared across shares and with their lists shuffled. Most had many
+  reserved keys and few free ones, and some had nested reserved choices. Shortfalls under 1% weren't
+  looked for.
+- About 900 banks of 15 to 150 in which some destinations have no calls. No heading's choices could
+  be put back where they are today at no cost.
+- Repeated, null and mistyped JSON fields, and calls files with other separators, line ends and
+  encodings. Each was read rightly or refused. So were totals just under 64 bits, a prompt of 150,000
+  characters, and menus of 30 to 257 levels.
+- SIGINT, SIGTERM and SIGHUP during the search, and killing the Go module's process. The file was left
+  as it was. `--save` kept a file's mode, and followed a dangling link. The program also ran through a
+  link, from the PATH and with no environment.
+- 1,500 destinations took 51 s, and 700 with `--relearn` took 20 s. The slowest was 138 s, for 100
+  destinations with `max_keys` 3, `max_depth` 50, and over 100 headings that were approved everywhere.
