@@ -1,6 +1,7 @@
 // These tests run the real main, with the real Go module, on fake files.
 import system { FakeDisk, FakeEnv, FakeLog, FakeStdout }
 import ./old_module { OldModule }
+import ./route { dial }
 import ./samples { bank_csv, bank_json }
 
 const bank_report: Str = embed "../test/small_bank.out"
@@ -200,6 +201,19 @@ test "next month starts from the saved menu, where a retired key is free again" 
     "destination,calls\nloans,8\ntravel,2\nstatements,4\nbalance,9\npayments,150\nlost card,30\n"
   expect run_on(io.read_text("./{file}"), later_csv, ["--relearn", "80"]) == 0
   expect Stdout.out == regulars_55_report + later_report
+}
+
+const example_json: Str = embed "../example/menu.json"
+const example_csv: Str = embed "../example/calls.csv"
+
+test "after two stages, the example's first keys for Make a payment reach it or nothing" {
+  options: List<Str> = ["--relearn", "40", "--save", "menu.json"]
+  expect run_on(example_json, example_csv, options) == 0
+  expect run_on(io.read_text("menu.json"), example_csv, options) == 0
+
+  saved = input.read_menu(io.read("menu.json"))
+  reached = dial(saved.policy.catalog, saved.current, ["3", "3"])
+  expect reached == :destination("Make a payment") or reached == :nothing
 }
 
 test "--save replaces whichever file it names, even the calls file" {
