@@ -1,4 +1,7 @@
+import random
 import ./input { BadInput }
+import ./model { staged_bank }
+import ./route { Route, dial, route_to }
 import ./samples { bank_csv, bank_json, destination, heading }
 import ./search
 
@@ -53,6 +56,30 @@ test "any name and any length that's accepted is saved as it is" (name: Text, ms
     .replace(`"seconds": 4`, "\"seconds\": {ms / 1000}.{(ms % 1000).zero_pad(3)}")
   bank = input.read_menu(source) catch _ { return }
   expect input.read_menu(write(Plan.choose(bank, none))) == bank
+}
+
+test "over any stages, keys that once reached a destination reach it or nothing" (seed: u64) {
+  var rng = random.new(seed), remembered = List<(Text, Route)>()
+  first = staged_bank(seed)
+  var source = file_text(first.policy, first.current)
+  for _ in 0..6 {
+    var bank = input.read_menu(source), calls = "destination,calls\n"
+    for name, item in bank.policy.catalog.items {
+      if item.kind is :heading(_) { continue }
+      remembered.push_unique((name, route_to(bank.current, name)))
+      calls.add("{name},{4.pow(rng.below(6))}\n")
+    }
+
+    bank.add_calls(calls)
+    bank.relearn = rng.choice([10, 50, 100, 100])
+    plan = Plan.choose(bank, search.propose(bank, effort: 5)) catch _ { continue }
+    for (name, keys) in remembered {
+      reached = dial(plan.policy.catalog, plan.menu, keys)
+      expect reached == :destination(name) or reached == :nothing
+    }
+
+    source = write(plan)
+  }
 }
 
 // One destination, under this many levels of headings.
