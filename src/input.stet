@@ -3,8 +3,8 @@ import csv
 import json { Json }
 import unicode
 import ./menu { Catalog, Choice, Item, Key, KeyLimit, Kind, keypad }
-import ./policy { Policy, ReservedKey, find_defect, is_usable }
-import ./relearn { Percent }
+import ./policy { Policy, ReservedKey, RetiredKey, find_defect, is_usable }
+import ./relearn { Percent, is_offered }
 
 // The rules and the calls, and the menu that's in use today. That menu is usable, but it may break
 // a limit or an approval, since those can be newer than it is. `relearn` is the option of that
@@ -39,6 +39,7 @@ data MenuFile is Json {
   reserved_keys: List<ReservedKeyEntry> = [],
   headings: List<HeadingEntry> = [],
   destinations: List<DestinationEntry>,
+  retired_keys: List<Key> = [],
   menu: List<ChoiceEntry>,
 }
 
@@ -63,6 +64,7 @@ data ChoiceEntry is Json {
   key: Key,
   name: Phrase,
   reserved: Bool = false,
+  retired_keys: List<Key> = [],
   menu: List<ChoiceEntry> = [],
 }
 
@@ -180,11 +182,13 @@ pub fn read_menu(source: [u8]) -> Input {
     max_keys: file.max_keys,
     max_depth: file.max_depth,
     reserved_keys: read_reserved_keys(file.reserved_keys),
+    retired_keys: read_retired_keys(none, file.retired_keys, file.menu),
   }
 
   var current = List<Choice>()
   add_choices(file.menu, [], edit current, edit policy.reserved_choices)
   if find_defect(policy, current) is some(defect) { fail BadInput { message: defect.message() } }
+  check_retired_keys(policy, current)
 
   Input { policy, current }
 }
@@ -275,6 +279,30 @@ fn read_reserved_keys(entries: [ReservedKeyEntry]) -> List<ReservedKey> {
   }
 
   entries.map(entry => ReservedKey { key: entry.key, prompt: entry.prompt })
+}
+
+// Returns the keys that are listed beside a menu, and then those of each menu below it.
+fn read_retired_keys(heading: Text?, listed: [Key], menu: [ChoiceEntry]) -> List<RetiredKey> {
+  listed.map(key => RetiredKey { heading, key })
+    + menu.flat_map(entry => read_retired_keys(entry.name, entry.retired_keys, entry.menu))
+}
+
+fn check_retired_keys(policy: Policy, current: [Choice]) {
+  for retired in policy.retired_keys {
+    if retired.heading is some(name) and not policy.catalog.is_heading(name) {
+      fail BadInput { message: "\"{name}\" has no menu, so it can't have retired keys" }
+    }
+
+    menu: Text = if retired.heading is some(name) { "\"{name}\"" } else { "the main menu" }
+    listing = "the key {retired.key} is retired in {menu}"
+    if policy.retired_keys.count(other => other == retired) > 1 {
+      fail BadInput { message: "{listing} more than once" }
+    }
+
+    if is_offered(current, retired) or policy.reserved_keys.any(each => each.key == retired.key) {
+      fail BadInput { message: "{listing}, but is offered there" }
+    }
+  }
 }
 
 // Adds these entries, and all that's below them, to the outline.

@@ -67,6 +67,35 @@ test "names and approvals have to make sense" {
     == "the key 0 is reserved twice"
 }
 
+test "any menu may have a list of retired keys beside it" {
+  source = bank_json
+    .replace(`"max_depth": 2`, `"max_depth": 2, "retired_keys": ["#", "4"]`)
+    .replace(`"cards", "menu"`, `"cards", "retired_keys": ["3"], "menu"`)
+  expect read_menu(source).policy.retired_keys.map(retired => (retired.heading, retired.key))
+    == [(none, "#"), (none, "4"), (some("cards"), "3")]
+}
+
+fn main_list_error(list: Str) -> Text {
+  menu_error(`"max_depth": 2`, "\"max_depth\": 2, \"retired_keys\": {list}")
+}
+
+fn cards_list_error(list: Str) -> Text {
+  menu_error(`"cards", "menu"`, "\"cards\", \"retired_keys\": {list}, \"menu\"")
+}
+
+test "a retired key has to be a key, listed once, that its menu doesn't offer" {
+  expect main_list_error(`["4", "5", "4"]`)
+    == "the key 4 is retired in the main menu more than once"
+  expect main_list_error(`["2"]`) == "the key 2 is retired in the main menu, but is offered there"
+  expect cards_list_error(`["0"]`) == `the key 0 is retired in "cards", but is offered there`
+  expect menu_error(`"name": "pin"}`, `"name": "pin", "retired_keys": ["5"]}`)
+    == `"pin" has no menu, so it can't have retired keys`
+  expect main_list_error("[]") == "accepted" and cards_list_error("[]") == "accepted"
+
+  list = each(`["1"]`, `["0"]`, `["7", "7"]`, `["77"]`, `[""]`, "[7]", "[null]", `"7"`)
+  expect main_list_error(list).contains("retired") and cards_list_error(list).contains("retired")
+}
+
 test "a destination can't have a name that the script would give a menu" {
   name = each("Menu 2", "Menu 1-*")
   expect menu_error(`"loans"`, "\"{name}\"")

@@ -112,7 +112,7 @@ fn unplaced_nodes(policy: Policy, current: [Choice], keeps_keys: Bool) -> List<N
   }
 
   for choice in current {
-    home = if choice.under.last() is some(heading) { id_of(ids, heading) } else { main_menu }
+    home = menu_of(ids, choice.under.last())
     edit node = nodes[id_of(ids, choice.name)]
     node.home = home
     node.is_reserved = policy.reserved_choices.has(choice)
@@ -122,10 +122,20 @@ fn unplaced_nodes(policy: Policy, current: [Choice], keeps_keys: Bool) -> List<N
     }
   }
 
+  if keeps_keys {
+    for retired in policy.retired_keys {
+      nodes[menu_of(ids, retired.heading)].free_keys.retain(key => key != retired.key)
+    }
+  }
+
   nodes
 }
 
 fn id_of(ids: Map<Text, Id>, name: Str) -> Id { ids.get(name) else panic("every name has an id") }
+
+fn menu_of(ids: Map<Text, Id>, heading: Str?) -> Id {
+  if heading is some(name) { id_of(ids, name) } else { main_menu }
+}
 
 fn room_under(policy: Policy, under: [Text]) -> Int {
   max(policy.key_limit(under) - policy.reserved_keys.size, 0)

@@ -3,7 +3,7 @@
 import random { Rng }
 import ./input { Input }
 import ./menu { Catalog, Choice, Item, keypad }
-import ./policy { Policy, ReservedKey }
+import ./policy { Policy, ReservedKey, RetiredKey }
 
 const headings: List<Text> = ["h1", "h2", "h3"]
 const destinations: List<Text> = ["a", "b", "c", "d", "e"]
@@ -89,6 +89,28 @@ pub fn staged_bank(seed: u64) -> Input {
   bank.policy.max_keys = 12
   for name in headings { bank.policy.catalog.items[name].kind = :heading(none) }
   Input { ..bank, current: renumbered }
+}
+
+// A bank at a later stage, whose menus have each retired some or all of their spare keys.
+pub fn later_bank(seed: u64) -> Input {
+  var bank = staged_bank(seed), rng = random.new(~seed)
+  for heading in Set.of(parents_in(bank.current).values()) {
+    share = rng.choice([0.5, 0.9, 1.0]) else panic("there are shares")
+    for key in keypad {
+      is_taken = bank.policy.reserved_keys.any(reserved => reserved.key == key)
+        or bank.current.any(
+          choice => (choice.under.last() else "") == heading and choice.key == key
+        )
+      if not is_taken and rng.chance(share) {
+        bank.policy.retired_keys.push(RetiredKey {
+          heading: if heading == "" { none } else { heading },
+          key,
+        })
+      }
+    }
+  }
+
+  bank
 }
 
 fn add_menu(
@@ -221,14 +243,15 @@ fn is_allowed(policy: Policy, parents: Map<Text, Text>) -> Bool {
   })
 }
 
-// A choice that's new to a menu needs a key that's neither reserved nor in that menu today. So a
-// route changes unless its destination is under the very same headings.
+// A choice that's new to a menu needs a key that isn't reserved, retired or in that menu today. So
+// a route changes unless its destination is under the very same headings.
 fn can_be_relearned(bank: Input, parents: Map<Text, Text>) -> Bool {
   percent = bank.relearn else return true
   for heading in [""] + headings {
     today = bank.current.filter(choice => (choice.under.last() else "") == heading)
     new = offered(parents, heading).count(name => not today.any(choice => choice.name == name))
-    if new + today.size + bank.policy.reserved_keys.size > 12 { return false }
+    retired = bank.policy.retired_keys.count(each => (each.heading else "") == heading)
+    if new + today.size + retired + bank.policy.reserved_keys.size > 12 { return false }
   }
 
   moved = bank.current.filter(

@@ -7,7 +7,8 @@ import ./menu {
 }
 import ./policy { Breach, Policy, find_breach, keeps_rules }
 import ./relearn {
-  Percent, is_easy_to_follow, is_within_share, keys_keep_meanings, known_keys_lead_nowhere_else,
+  Percent, is_easy_to_follow, is_offered, is_within_share, keys_keep_meanings,
+  known_keys_lead_nowhere_else,
 }
 import ./route { Arrival, Route, dial, exact_arrival, exact_route, route_to }
 
@@ -110,6 +111,10 @@ pub fn Plan.choose(input: Input, proposal: List<Choice>?) -> Plan {
 
     if relearn is some(percent) and not is_easy_to_follow(policy.catalog, current, menu, percent) {
       panic("the search broke a rule of --relearn")
+    }
+
+    if relearn is not none and policy.retired_keys.any(retired => is_offered(menu, retired)) {
+      panic("the search gave out a retired key")
     }
 
     saved_ms = total_ms(policy.catalog, current) - total_ms(policy.catalog, menu)

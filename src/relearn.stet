@@ -2,7 +2,7 @@
 // policy.stet, each is stated for the prover, and then tested by code that the statement doesn't
 // call.
 import ./menu { Catalog, Choice }
-import ./policy { names_heading }
+import ./policy { RetiredKey, names_heading }
 import ./route { exact_arrival, exact_route, route_to }
 
 // The share of the calls that may have new keys to learn.
@@ -62,6 +62,11 @@ pub proof fn known_keys_lead_nowhere_else(
   if names_heading(catalog, known.name) {
     known_keys_lead_nowhere_else(catalog, current, menu, keys[1..], under + [known.name])
   }
+}
+
+// Returns true if a choice has this key in its menu.
+pub fn is_offered(menu: [Choice], retired: RetiredKey) -> Bool {
+  menu.any(choice => choice.under.last() == retired.heading and choice.key == retired.key)
 }
 
 pub fn is_easy_to_follow(

@@ -1,6 +1,7 @@
 import ./menu { Catalog, Item, total_ms }
 import ./model {
-  Cost, all_costs, best_of, cost_of, cramped_bank, random_bank, reordered_cost, staged_bank,
+  Cost, all_costs, best_of, cost_of, cramped_bank, later_bank, random_bank, reordered_cost,
+  staged_bank,
 }
 import ./old_module
 import ./policy { Policy, find_breach }
@@ -181,6 +182,22 @@ test "it does so too with a limit on relearning, and where the free keys run out
   }
 
   expect 30 < tally.possible < 100 and limited > 20 and tally.paid > 5 and tally.kept > 5
+}
+
+test "it does so too where earlier stages have retired keys" {
+  set_time_limit(120s)
+  var tally = Tally {}, limited = 0
+  for seed in 0..60 {
+    unlisted_ms = least_ms(all_costs(staged_bank(u64(seed))))
+    if tally.expect_best(seed, later_bank(u64(seed))) != unlisted_ms { limited += 1 }
+  }
+
+  expect 15 < tally.possible < 60 and limited > 10
+}
+
+test "without a limit on relearning, retired keys make no difference" (seed: u64) {
+  expect propose(Input { ..later_bank(seed), relearn: none }, effort: 5)
+    == propose(Input { ..staged_bank(seed), relearn: none }, effort: 5)
 }
 
 test "a proposal keeps the rules, and the Go module agrees on its time" (seed: u64) {
