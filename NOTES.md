@@ -14,8 +14,9 @@
 4. A reserved key does what it did before.
 5. Together, the supplied calls never spend longer listening than they did.
 6. The report tells me the true waits, and names every destination that got slower.
-7. With `--relearn`, the keys that I remember never put me through to another destination, and no
-   more than the allowed share of calls has new keys to learn.
+7. However many stages are run with `--relearn` and `--save`, keys that once reached a destination
+   reach it or nothing, until a key is freed. In each stage, no more than the allowed share of calls
+   has new keys to learn.
 8. The report names every destination whose keys changed, and truly says where its old keys lead.
 9. A saved file is accepted by the next run, and holds exactly the printed menu under the same
    rules.
@@ -66,14 +67,11 @@
   - The destinations whose routes change have at most that share of the calls, counted exactly. So
     one with no calls may move even at 0. A repair of the current menu counts toward the share.
   - A choice that stays in its menu keeps its key. A heading's menu is the same wherever it moves.
-  - A key that a choice leaves is retired for this run. It isn't announced, and doesn't count toward
-    the limit on keys.
-  - Choices new to a menu take, as they're announced, the first keys that are neither reserved nor
-    in that menu today. When those run out, nothing more moves in.
+  - Choices new to a menu take their keys in the order that they're announced.
   - Each menu is announced in its quickest order. The answer is only slower than just reordering a
     current menu that keeps the rules if it has fewer menus with one choice.
-- `--save FILE` writes the menu file again, with the new menu as the current one and no record of
-  retired keys. It's written after the report, whole or not at all, and not by a run that fails.
+- `retired_keys` are checked with or without `--relearn`. A destination has no menu, so one that
+  lists a key is refused.
 - If the disk fails only after FILE has been replaced, the run succeeds, with a warning that the
   file may not survive a power cut.
 - A saved file leaves out a prompt that's just "For NAME". A menu of over 256 levels can't be read,

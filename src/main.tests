@@ -192,7 +192,7 @@ test "a menu with one choice stays if the rules leave no way to be rid of it" {
 
 const later_report: Str = embed "../test/stages/later_80.out"
 
-test "next month starts from the saved menu, where a retired key is free again" {
+test "next month starts from the saved menu, where a retired key stays retired" {
   file = each("next.json", "menu.json")
   expect run_on(regulars_json, regulars_csv, ["--relearn", "55", "--save", file]) == 0
   expect Stdout.out == regulars_55_report
@@ -201,6 +201,58 @@ test "next month starts from the saved menu, where a retired key is free again" 
     "destination,calls\nloans,8\ntravel,2\nstatements,4\nbalance,9\npayments,150\nlost card,30\n"
   expect run_on(io.read_text("./{file}"), later_csv, ["--relearn", "80"]) == 0
   expect Stdout.out == regulars_55_report + later_report
+}
+
+// A bank at a later stage, with the key 3 retired in its main menu and 1 under mortgages.
+const retired_json: Str = embed "../test/stages/retired.json"
+
+const retired_csv = "destination,calls\nbalance,100\nloans,12\noverdrafts,10\narrears,3\napplying,20\nrepaying,30\nsavings,25\n"
+
+const retired_report: Str = embed "../test/stages/retired.out"
+const retired_25_report: Str = embed "../test/stages/retired_25.out"
+const retired_next_report: Str = embed "../test/stages/retired_next_6.out"
+const retired_all_report: Str = embed "../test/stages/retired_all_25.out"
+
+// Lists a menu file's retired keys, each after its heading.
+fn retired_in(file: Path) -> List<Text> {
+  input.read_menu(io.read(file)).policy.retired_keys
+    .map(each => "{each.heading else "main"} {each.key}")
+}
+
+test "listed keys aren't given out, and are saved with the newly retired ones" {
+  expect run_on(retired_json, retired_csv, ["--relearn", "25", "--save", "next.json"]) == 0
+  expect Stdout.out == retired_25_report
+  expect retired_in("next.json") == ["main 3", "mortgages 1", "borrowing 2"]
+
+  later_csv = "destination,calls\nbalance,100\nloans,12\noverdrafts,10\narrears,8\napplying,25\nrepaying,42\nsavings,3\n"
+  expect run_on(io.read_text("next.json"), later_csv, ["--relearn", "6"]) == 0
+  expect Stdout.out == retired_25_report + retired_next_report
+}
+
+test "nothing moves into a menu whose other keys are all retired, and they're saved in order" {
+  source = retired_json.replace(`["3"]`, `["#", "0", "3", "4", "6", "7", "8", "9", "*"]`)
+  calls = "destination,calls\nbalance,100\nloans,10\noverdrafts,23\narrears,19\napplying,21\nrepaying,25\nsavings,2\n"
+  expect run_on(source, calls, ["--relearn", "25", "--save", "next.json"]) == 0
+  expect Stdout.out == retired_all_report
+  expect io.read_text("next.json")
+    .contains(`"retired_keys": ["3", "4", "6", "7", "8", "9", "0", "*", "#"]`)
+}
+
+test "a heading's list is dropped with it" {
+  source = no_saving_json.replace(`", "menu"`, `", "retired_keys": ["7"], "menu"`)
+  calls = "destination,calls\nbalance,60\npayments,40\n"
+  expect run_on(source, calls, ["--relearn", "0", "--save", "next.json"]) == 0
+  expect retired_in("menu.json").size == 1 and retired_in("next.json") == ["main 3"]
+}
+
+test "without --relearn, the lists don't affect the script and aren't saved" {
+  expect run_on(retired_json, retired_csv, ["--save", "next.json"]) == 0
+  expect Stdout.out == retired_report and not io.read_text("next.json").contains("retired")
+}
+
+test "a retired key that's offered gives exit code 2" {
+  expect run_on(retired_json.replace(`["3"]`, `["3", "5"]`), retired_csv, ["--relearn", "25"]) == 2
+  expect_refusal("menu.json: the key 5 is retired in the main menu, but is offered there")
 }
 
 const example_json: Str = embed "../example/menu.json"

@@ -32,7 +32,7 @@ pub fn write(plan: Plan) -> Text {
     input.read_menu(result) returns next and starts_from(next, plan)
   }
 
-  text = file_text(plan.policy, plan.menu)
+  text = file_text(Policy { ..plan.policy, retired_keys: plan.retired_keys() }, plan.menu)
   if not is_next_start(input.read_menu(text), plan) { panic("a saved file means something else") }
   text
 }
@@ -44,6 +44,7 @@ fn is_next_start(next: Input, plan: Plan) -> Bool {
     and next.policy.reserved_keys == plan.policy.reserved_keys
     and next.policy.reserved_choices.all(choice => plan.policy.reserved_choices.has(choice))
     and plan.policy.reserved_choices.all(choice => next.policy.reserved_choices.has(choice))
+    and next.policy.retired_keys == plan.retired_keys()
     and has_same_items(next.policy.catalog, plan.policy.catalog)
 }
 
@@ -73,10 +74,9 @@ fn file_text(policy: Policy, menu: [Choice]) -> Text {
     field("reserved_keys", list(reserved_keys)),
     field("headings", list(headings)),
     field("destinations", list(destinations)),
-    field("menu", list(choice_entries(policy, menu, []))),
   ]
 
-  "\{\n{indented(fields)}}\n"
+  "\{\n{indented(fields + menu_fields(policy, menu, []))}}\n"
 }
 
 fn item_entry(name: Text, item: Item) -> Text {
@@ -92,12 +92,23 @@ fn item_entry(name: Text, item: Item) -> Text {
   object(fields)
 }
 
+// The menu under these headings, after its retired keys if it has any.
+fn menu_fields(policy: Policy, menu: [Choice], under: [Text]) -> List<Text> {
+  var fields = List<Text>()
+  keys = policy.retired_keys
+    .filter(retired => retired.heading == under.last())
+    .map(retired => json.quote(retired.key))
+  if not keys.is_empty() { fields.push(field("retired_keys", "[{keys.join(", ")}]")) }
+  fields.push(field("menu", list(choice_entries(policy, menu, under))))
+  fields
+}
+
 fn choice_entries(policy: Policy, menu: [Choice], under: [Text]) -> List<Text> {
   menu.filter(choice => choice.under == under).map(choice => {
     var fields: List<Text> = [text_field("key", choice.key), text_field("name", choice.name)]
     if policy.reserved_choices.has(choice) { fields.push(field("reserved", "true")) }
     if policy.catalog.is_heading(choice.name) {
-      fields.push(field("menu", list(choice_entries(policy, menu, under + [choice.name]))))
+      fields.append(menu_fields(policy, menu, under + [choice.name]))
     }
 
     object(fields)

@@ -5,10 +5,10 @@ import ./menu {
   Catalog, Choice, exact_one_choice_menus, exact_total, exact_wait, one_choice_menus, total_ms,
   wait_ms,
 }
-import ./policy { Breach, Policy, find_breach, keeps_rules }
+import ./policy { Breach, Policy, RetiredKey, find_breach, keeps_rules }
 import ./relearn {
   Percent, is_easy_to_follow, is_offered, is_within_share, keys_keep_meanings,
-  known_keys_lead_nowhere_else,
+  known_keys_lead_nowhere_else, retired_after,
 }
 import ./route { Arrival, Route, dial, exact_arrival, exact_route, route_to }
 
@@ -127,6 +127,12 @@ pub fn Plan.choose(input: Input, proposal: List<Choice>?) -> Plan {
 
   if current_breach is some(breach) { fail NoMenu { breach } }
   Plan { policy, current, relearn, menu: current }
+}
+
+// Returns the keys that the next stage mustn't give out. Without `--relearn`, keys change their
+// meanings anyway, so there are none.
+pub fn Plan.retired_keys(self) -> List<RetiredKey> {
+  if @relearn is none { [] } else { retired_after(@policy.retired_keys, @current, @menu) }
 }
 
 // A destination that takes longer to reach than it does today.

@@ -1,7 +1,7 @@
 // The rules that `--relearn` adds, so that regular callers can follow a change of menu. As in
 // policy.stet, each is stated for the prover, and then tested by code that the statement doesn't
 // call.
-import ./menu { Catalog, Choice }
+import ./menu { Catalog, Choice, keypad }
 import ./policy { RetiredKey, names_heading }
 import ./route { exact_arrival, exact_route, route_to }
 
@@ -67,6 +67,18 @@ pub proof fn known_keys_lead_nowhere_else(
 // Returns true if a choice has this key in its menu.
 pub fn is_offered(menu: [Choice], retired: RetiredKey) -> Bool {
   menu.any(choice => choice.under.last() == retired.heading and choice.key == retired.key)
+}
+
+// Returns the keys that are retired once `menu` has replaced `current`: in each of its menus, those
+// that were listed or offered there, and aren't offered now. A heading that's dropped needs no
+// list, since the key that led to it is retired.
+pub fn retired_after(listed: [RetiredKey], current: [Choice], menu: [Choice]) -> List<RetiredKey> {
+  var headings = List<Text?>()
+  for choice in menu { headings.push_unique(choice.under.last()) }
+
+  headings
+    .flat_map(heading => keypad.map(key => RetiredKey { heading, key }))
+    .filter(each => (listed.has(each) or is_offered(current, each)) and not is_offered(menu, each))
 }
 
 pub fn is_easy_to_follow(

@@ -116,8 +116,28 @@ def relearned_calls(bank, rows, menu):
     return sum(count for name, count in rows if old[name] != new[name])
 
 
-def free_keys(bank, choices_today):
-    return [key for key in KEYPAD if all(each["key"] != key for each in choices_today + bank["reserved_keys"])]
+def retired_keys(bank):
+    """Returns each list in a menu file by its heading, which is None for the main menu."""
+    holders = {None: bank} | {stop.choice["name"]: stop.choice for stop in dial(entries(bank), bank["menu"])}
+    return {name: holder["retired_keys"] for name, holder in holders.items() if "retired_keys" in holder}
+
+
+def known_keys(bank, heading):
+    """The keys that callers may remember in a heading's menu."""
+    today = menus_by_heading(bank, bank["menu"]).get(heading, [])
+    return [choice["key"] for choice in today] + retired_keys(bank).get(heading, [])
+
+
+def free_keys(bank, taken):
+    return [key for key in KEYPAD if key not in taken + [entry["key"] for entry in bank["reserved_keys"]]]
+
+
+def retired_after(bank, menu):
+    lists = {
+        heading: sorted({*known_keys(bank, heading)} - {choice["key"] for choice in choices}, key=KEYPAD.index)
+        for heading, choices in menus_by_heading(bank, menu).items()
+    }
+    return {heading: keys for heading, keys in lists.items() if keys}
 
 
 def check_relearning(bank, rows, menu, percent):
@@ -133,7 +153,7 @@ def check_relearning(bank, rows, menu, percent):
 
     for heading, choices in menus_by_heading(bank, menu).items():
         known = {choice["name"]: choice["key"] for choice in today.get(heading, [])}
-        free = iter(free_keys(bank, today.get(heading, [])))
+        free = iter(free_keys(bank, known_keys(bank, heading)))
         for choice in choices:
             assert choice["key"] == (known.get(choice["name"]) or next(free, None)), f"the key of {choice['name']}"
         rates = [Fraction(calls[choice["name"]], prompt_ms(items[choice["name"]])) for choice in choices]
@@ -153,7 +173,8 @@ def with_move(bank, menu, name, heading, relearn):
     del target[at : at + 1]
 
     today = [] if relearn is None else menus_by_heading(bank, bank["menu"]).get(heading, [])
-    keys = [each["key"] for each in today if each["name"] == name] + free_keys(bank, today + target)
+    taken = [each["key"] for each in target] + ([] if relearn is None else known_keys(bank, heading))
+    keys = [each["key"] for each in today if each["name"] == name] + free_keys(bank, taken)
     if not keys:
         return None
     target.insert(at, choice | {"key": keys[0]})
@@ -221,12 +242,13 @@ def without_marks(menu):
 
 
 def rules(bank):
-    """All that a menu file says apart from its current menu, with the defaults filled in."""
+    """All that a menu file says apart from its current menu and retired keys, with the defaults filled in."""
     def filled(entry):
         return {"prompt": f"For {entry['name']}", "approved_under": []} | entry
 
     stops = dial(entries(bank), bank["menu"])
     return bank | {
+        "retired_keys": None,
         "headings": [*map(filled, bank["headings"])],
         "destinations": [*map(filled, bank["destinations"])],
         "menu": {(stop.choice["name"], stop.under, stop.pressed) for stop in stops if stop.choice.get("reserved")},
@@ -278,8 +300,8 @@ def check_report(bank, rows, report):
     return menu
 
 
-def new_menu(bank, rows, relearn=None):
-    """Returns the program's menu, once its report and saved file have been checked, or None if it found none."""
+def next_bank(bank, rows, relearn=None):
+    """Returns the saved file, once it and the report have been checked, or None if no menu was found."""
     ended, saved = run(bank, rows, relearn)
     if ended.returncode == 1:
         assert not ended.stdout and breaches(bank, bank["menu"]), "a menu that keeps the rules was refused"
@@ -290,7 +312,13 @@ def new_menu(bank, rows, relearn=None):
     menu = check_report(bank, rows, ended.stdout)
     assert without_marks(saved["menu"]) == without_marks(menu), "the saved menu isn't the printed one"
     assert rules(saved) == rules(bank), "the saved rules differ"
+    assert retired_keys(saved) == ({} if relearn is None else retired_after(bank, menu)), "the retired keys"
     check_that_no_menu_is_needless(bank, rows, menu, relearn)
     if relearn is not None:
         check_relearning(bank, rows, menu, relearn)
-    return menu
+    return saved
+
+
+def new_menu(bank, rows, relearn=None):
+    saved = next_bank(bank, rows, relearn)
+    return saved and saved["menu"]

@@ -20,10 +20,11 @@ def features(bank, menu):
     today = caller.menus_by_heading(bank, bank["menu"])
     for heading, choices in caller.menus_by_heading(bank, menu).items():
         known, keys = {choice["key"] for choice in today.get(heading, [])}, {choice["key"] for choice in choices}
+        free = caller.free_keys(bank, caller.known_keys(bank, heading))
         yield from (feature for feature, is_present in {
             "a heading that wasn't in use": not known,
             "a newcomer beside a retired key": keys - known and known - keys,
-            "the last free key": keys - known and keys - known == set(caller.free_keys(bank, today.get(heading, []))),
+            "the last free key": keys - known and keys - known == set(free),
             "a heading that moved": any(each["name"] in today and each["key"] not in known for each in choices),
         }.items() if is_present)
 

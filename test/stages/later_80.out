@@ -1,5 +1,5 @@
 Main menu
-  For payments, press 1.          -> payments
+  For payments, press 6.          -> payments
   For lost card, press 9.         -> lost card
   For anything else, press 5.     -> Menu 5
   For accounts, press 3.          -> Menu 3
@@ -11,7 +11,7 @@ Menu 5: other
   To speak to an agent, press 0.
 
 Menu 3: accounts
-  For balance, press 3.           -> balance
+  For balance, press 4.           -> balance
   For statements, press 1.        -> statements
   To speak to an agent, press 0.
 
@@ -26,5 +26,5 @@ Destinations that take longer to reach
 
 Keys change for 159 of 203 calls (79%)
   Destination  Calls  Current  New  Old keys reach
-  balance          9  4        3-3  nothing
-  payments       150  3-2      1    nothing
+  balance          9  4        3-4  nothing
+  payments       150  3-2      6    nothing
