@@ -148,6 +148,13 @@ spec fn reserved_lines(entries: [ChoiceEntry], under: [Text]) -> [Line] {
   })
 }
 
+// This key is in the list beside a heading's menu, or in that of a menu below it.
+spec fn is_listed(retired: RetiredKey, heading: Text?, listed: [Key], menu: [ChoiceEntry]) -> Bool {
+  (retired.heading == heading and listed.has(retired.key)) or any entry in menu {
+    is_listed(retired, entry.name, entry.retired_keys, entry.menu)
+  }
+}
+
 // Each heading above a reserved choice is reserved too, so all the keys to it keep their meaning.
 spec fn reserves_whole_routes(entries: [ChoiceEntry]) -> Bool {
   every entry in entries {
@@ -162,6 +169,10 @@ spec fn is_read_from(input: Input, file: MenuFile) -> Bool {
     and has_limits_of(input.policy, file)
     and lines(input.current) == all_lines(file.menu, [])
     and lines(input.policy.reserved_choices) == reserved_lines(file.menu, [])
+    and every retired: RetiredKey {
+      input.policy.retired_keys.has(retired)
+        == is_listed(retired, none, file.retired_keys, file.menu)
+    }
 }
 
 // Every destination starts with no calls. `add_calls` supplies them.
@@ -283,6 +294,10 @@ fn read_reserved_keys(entries: [ReservedKeyEntry]) -> List<ReservedKey> {
 
 // Returns the keys that are listed beside a menu, and then those of each menu below it.
 fn read_retired_keys(heading: Text?, listed: [Key], menu: [ChoiceEntry]) -> List<RetiredKey> {
+  claim every retired: RetiredKey {
+    result.has(retired) == is_listed(retired, heading, listed, menu)
+  }
+
   listed.map(key => RetiredKey { heading, key })
     + menu.flat_map(entry => read_retired_keys(entry.name, entry.retired_keys, entry.menu))
 }

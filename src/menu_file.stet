@@ -5,8 +5,10 @@ import ./input { Input, Seconds }
 import ./menu { Catalog, Choice, Item }
 import ./plan { Plan }
 import ./policy { Policy }
+import ./relearn { retires_old_keys }
 
-// The next run has the plan's new menu as its current one, under the same rules.
+// The next run has the plan's new menu as its current one, under the same rules. With `--relearn`,
+// it also has the keys that are now retired.
 pub spec fn starts_from(next: Input, plan: Plan) -> Bool {
   next.current == plan.menu
     and next.policy.max_keys == plan.policy.max_keys
@@ -14,6 +16,11 @@ pub spec fn starts_from(next: Input, plan: Plan) -> Bool {
     and next.policy.reserved_keys == plan.policy.reserved_keys
     and (every choice in next.policy.reserved_choices { plan.policy.reserved_choices.has(choice) })
     and (every choice in plan.policy.reserved_choices { next.policy.reserved_choices.has(choice) })
+    and (if plan.relearn is none {
+      next.policy.retired_keys.size == 0
+    } else {
+      retires_old_keys(next.policy.retired_keys, plan.policy.retired_keys, plan.current, plan.menu)
+    })
     and next.policy.catalog.items.keys() == plan.policy.catalog.items.keys()
     and every name, item in plan.policy.catalog.items {
       next.policy.catalog.items.get(name) is some(saved)

@@ -8,7 +8,7 @@ import ./menu {
 import ./policy { Breach, Policy, RetiredKey, find_breach, keeps_rules }
 import ./relearn {
   Percent, is_easy_to_follow, is_offered, is_within_share, keys_keep_meanings,
-  known_keys_lead_nowhere_else, retired_after,
+  known_keys_lead_nowhere_else, offers_none_of, retired_after, retires_old_keys,
 }
 import ./route { Arrival, Route, dial, exact_arrival, exact_route, route_to }
 
@@ -26,6 +26,7 @@ pub type Plan {
 
   claim if @relearn is some(percent) and @menu != @current {
     keys_keep_meanings(@current, @menu)
+      and offers_none_of(@menu, @policy.retired_keys)
       and is_within_share(@policy.catalog, @current, @menu, percent)
   }
 
@@ -132,6 +133,12 @@ pub fn Plan.choose(input: Input, proposal: List<Choice>?) -> Plan {
 // Returns the keys that the next stage mustn't give out. Without `--relearn`, keys change their
 // meanings anyway, so there are none.
 pub fn Plan.retired_keys(self) -> List<RetiredKey> {
+  claim if @relearn is none {
+    result.size == 0
+  } else {
+    retires_old_keys(result, @policy.retired_keys, @current, @menu)
+  }
+
   if @relearn is none { [] } else { retired_after(@policy.retired_keys, @current, @menu) }
 }
 

@@ -20,6 +20,37 @@ pub spec fn keys_keep_meanings(current: [Choice], menu: [Choice]) -> Bool {
   }
 }
 
+spec fn has_menu(menu: [Choice], heading: Text?) -> Bool {
+  any choice in menu { choice.under.last() == heading }
+}
+
+spec fn offers(menu: [Choice], retired: RetiredKey) -> Bool {
+  any choice in menu {
+    choice.under.last() == retired.heading and choice.key == retired.key
+  }
+}
+
+pub spec fn offers_none_of(menu: [Choice], retired: [RetiredKey]) -> Bool {
+  every each in retired { not offers(menu, each) }
+}
+
+// The key was listed or offered in its menu, and isn't offered there now.
+spec fn is_left(key: RetiredKey, listed: [RetiredKey], current: [Choice], menu: [Choice]) -> Bool {
+  (listed.has(key) or offers(current, key)) and not offers(menu, key)
+}
+
+// Each of the new menus retires those keys, and no others.
+pub spec fn retires_old_keys(
+  retired: [RetiredKey],
+  listed: [RetiredKey],
+  current: [Choice],
+  menu: [Choice],
+) -> Bool {
+  every each: RetiredKey {
+    retired.has(each) == (has_menu(menu, each.heading) and is_left(each, listed, current, menu))
+  }
+}
+
 spec fn calls_of(catalog: Catalog, name: Text) -> Int {
   if catalog.items.get(name)?.kind is some(:destination(calls)) { calls } else { 0 }
 }
@@ -66,19 +97,52 @@ pub proof fn known_keys_lead_nowhere_else(
 
 // Returns true if a choice has this key in its menu.
 pub fn is_offered(menu: [Choice], retired: RetiredKey) -> Bool {
+  claim result == offers(menu, retired)
+
   menu.any(choice => choice.under.last() == retired.heading and choice.key == retired.key)
 }
 
-// Returns the keys that are retired once `menu` has replaced `current`: in each of its menus, those
-// that were listed or offered there, and aren't offered now. A heading that's dropped needs no
-// list, since the key that led to it is retired.
+// Returns the keys that are retired once `menu` has replaced `current`. A heading that's dropped
+// needs no list, since the key that led to it is retired.
 pub fn retired_after(listed: [RetiredKey], current: [Choice], menu: [Choice]) -> List<RetiredKey> {
-  var headings = List<Text?>()
-  for choice in menu { headings.push_unique(choice.under.last()) }
+  claim retires_old_keys(result, listed, current, menu)
 
-  headings
-    .flat_map(heading => keypad.map(key => RetiredKey { heading, key }))
-    .filter(each => (listed.has(each) or is_offered(current, each)) and not is_offered(menu, each))
+  var headings = List<Text?>()
+  for at, choice in menu {
+    invariant every heading: Text? { headings.has(heading) == has_menu(menu[..at], heading) }
+
+    headings.push_unique(choice.under.last())
+  }
+
+  var retired = List<RetiredKey>()
+  for at, heading in headings {
+    invariant every each: RetiredKey {
+      retired.has(each)
+        == (headings[..at].has(each.heading) and is_left(each, listed, current, menu))
+    }
+
+    retired.append(retired_in(heading, listed, current, menu))
+  }
+
+  retired
+}
+
+// Returns those of one menu, in the order that keys are given out.
+fn retired_in(
+  heading: Text?,
+  listed: [RetiredKey],
+  current: [Choice],
+  menu: [Choice],
+) -> List<RetiredKey> {
+  claim every each: RetiredKey {
+    result.has(each) == (each.heading == heading and is_left(each, listed, current, menu))
+  }
+
+  keys = keypad.map(key => RetiredKey { heading, key })
+  prove every each: RetiredKey { keys.has(each) == (each.heading == heading) }
+  keys.filter(
+    each => (listed.has(each) or is_offered(current, each)) and not is_offered(menu, each)
+  )
 }
 
 pub fn is_easy_to_follow(
