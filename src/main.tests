@@ -88,6 +88,14 @@ test "--relearn only reorders the menus, until it allows the calls that a better
   expect Stdout.out == report
 }
 
+const no_row_report: Str = embed "../test/stages/bank_no_row_10.out"
+
+test "a destination with no row is named, and the report is as it would be for 0 calls" {
+  expect run_on(regulars_json, regulars_csv.replace("balance,100\n", ""), ["--relearn", "10"]) == 0
+  expect Stdout.out == no_row_report
+  expect Log.lines == [`shorter-menus: calls.csv: "balance" has no row, so it counts as 0 calls`]
+}
+
 const branches_json: Str = embed "../test/stages/branches.json"
 const branches_report: Str = embed "../test/stages/branches_100.out"
 

@@ -1,0 +1,23 @@
+Main menu
+  For accounts, press 3.          -> Menu 3
+  For lost card, press 9.         -> lost card
+  For loans, press 1.             -> loans
+  For travel, press 2.            -> travel
+  To speak to an agent, press 0.
+
+Menu 3: accounts
+  For payments, press 2.          -> payments
+  For statements, press 1.        -> statements
+  For balance, press 3.           -> balance
+  To speak to an agent, press 0.
+
+Average wait over 100 calls
+  Current menu  14.100 s
+  New menu       5.200 s
+
+Destinations that take longer to reach
+  Destination  Calls  Current       New
+  loans            8  4.000 s   9.000 s
+  travel           2  9.000 s  14.000 s
+
+No destination's keys change.
