@@ -1,4 +1,5 @@
 // These tests run the real main, with the real Go module, on fake files.
+import json
 import system { FakeDisk, FakeEnv, FakeLog, FakeStdout }
 import ./old_module { OldModule }
 import ./route { dial }
@@ -94,6 +95,34 @@ test "a destination with no row is named, and the report is as it would be for 0
   expect run_on(regulars_json, regulars_csv.replace("balance,100\n", ""), ["--relearn", "10"]) == 0
   expect Stdout.out == no_row_report
   expect Log.lines == [`shorter-menus: calls.csv: "balance" has no row, so it counts as 0 calls`]
+}
+
+type Row { destination: u8, calls: u8 }
+
+test "however a run ends once its files are accepted, it names just the destinations with no row" (
+  drawn: List<Row>,
+  is_refused: Bool,
+  has_options: Bool,
+) {
+  // The menu offers these in the other order. The last is longer than a log line usually may be.
+  names: List<Text> = ["pin", "a \"gold\" card", "余额", "fees ".repeat(300) + "due"]
+  entries = names.map(name => "\{\"name\": {json.quote(name)}, \"seconds\": 1}")
+  choices = List.filled_by(4, at => "\{\"key\": \"{at}\", \"name\": {json.quote(names[3 - at])}}")
+  source = """
+    \{"max_keys": {if is_refused { 3 } else { 4 }}, "max_depth": 1,
+      "destinations": [{entries.join(", ")}], "menu": [{choices.join(", ")}]}
+    """
+
+  rows = drawn.first_items(5).map(row => (Int(row.destination) % 4, row.calls % 3))
+  lines = rows.map(((at, calls)) => "\"{names[at].replace(`"`, `""`)}\",{calls}\n")
+  options: List<Str> = if has_options { ["--relearn", "50", "--save", "next.json"] } else { [] }
+  code = run_on(source, "destination,calls\n" + lines.join(""), options)
+  expect code == if rows.all(row => row.1 == 0) { 2 } else if is_refused { 1 } else { 0 }
+
+  warnings = names
+    .filter(name => code != 2 and not rows.any(row => names[row.0] == name))
+    .map(name => "shorter-menus: calls.csv: \"{name}\" has no row, so it counts as 0 calls")
+  expect Log.lines[..Log.lines.size - if code == 0 { 0 } else { 1 }] == warnings
 }
 
 const branches_json: Str = embed "../test/stages/branches.json"

@@ -303,12 +303,16 @@ def check_report(bank, rows, report):
 def next_bank(bank, rows, relearn=None):
     """Returns the saved file, once it and the report have been checked, or None if no menu was found."""
     ended, saved = run(bank, rows, relearn)
+    messages, counted = ended.stderr.splitlines(), dict(rows)
+    for name in (entry["name"] for entry in bank["destinations"] if entry["name"] not in counted):
+        assert messages and f'"{name}" has no row' in messages.pop(0), f"nobody is told that {name} has no row"
+
     if ended.returncode == 1:
         assert not ended.stdout and breaches(bank, bank["menu"]), "a menu that keeps the rules was refused"
-        assert ("--relearn" in ended.stderr) == (relearn is not None), ended.stderr
+        assert len(messages) == 1 and ("--relearn" in messages[0]) == (relearn is not None), messages
         assert saved == bank, "a run that failed changed the file"
         return None
-    assert (ended.returncode, ended.stderr) == (0, ""), ended
+    assert (ended.returncode, messages) == (0, []), ended
     menu = check_report(bank, rows, ended.stdout)
     assert without_marks(saved["menu"]) == without_marks(menu), "the saved menu isn't the printed one"
     assert rules(saved) == rules(bank), "the saved rules differ"
