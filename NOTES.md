@@ -21,6 +21,7 @@
 9. A saved file is accepted by the next run, and holds exactly the printed menu under the same
    rules.
 10. I'm not sent through a needless menu that has only one choice.
+11. I'm told of every destination that has no row of calls.
 
 ## Other rules that a user would notice
 - The same files and options always give the same menu. It's the best that a search finds in
@@ -56,7 +57,8 @@
   for whether a name or a prompt is blank, invisible characters, extra spaces and the way that an
   accent was typed are ignored. Case counts, and so does a letter's alphabet.
 - A destination's rows in the calls file add up. One with no row has no calls, but is still listed if
-  it gets slower.
+  it gets slower. Its warning comes before the search, on a line of its own. "The menu file's order"
+  is that of `destinations`.
 - A calls file with no calls is refused, as is one whose total time could overflow 64 bits.
 - Averages are rounded to the nearest millisecond, and halves go up.
 - A destination's route is the keys pressed for it. The report ends with each destination whose

@@ -9,7 +9,12 @@ import ./relearn { Percent, is_offered }
 // The rules and the calls, and the menu that's in use today. That menu is usable, but it may break
 // a limit or an approval, since those can be newer than it is. `relearn` is the option of that
 // name.
-pub data Input { policy: Policy, current: List<Choice>, relearn: Percent? = none }
+pub data Input {
+  policy: Policy,
+  current: List<Choice>,
+  relearn: Percent? = none,
+  without_rows: List<Text> = [],  // The destinations that the calls file leaves out.
+}
 
 pub data BadInput { message: Text }
 
@@ -371,17 +376,28 @@ spec fn has_rows_added(after: Catalog, before: Catalog, rows: [CallsRow]) -> Boo
     }
 }
 
+// These are the destinations that no row names, even with a count of 0.
+spec fn are_left_out(names: [Text], catalog: Catalog, rows: [CallsRow]) -> Bool {
+  every name: Text {
+    names.has(name)
+      == (catalog.items.get(name)?.kind is some(:destination(_))
+        and not rows.any(row => row.destination == name))
+  }
+}
+
 // Adds the counts in a CSV file. A destination may have any number of rows.
 pub fn Input.add_calls(edit self, source: [u8]) {
   claim if succeeds {
     source.utf8() is some(text)
       and csv.decode<CallsRow>(text, ',') returns rows
       and has_rows_added(@policy.catalog, old @policy.catalog, rows)
+      and are_left_out(@without_rows, @policy.catalog, rows)
   }
 
   claim identical(self, Input {
     ..old self,
     policy: Policy { ..old @policy, catalog: @policy.catalog },
+    without_rows: @without_rows,
   })
 
   text = source.utf8() else fail BadInput { message: "it isn't UTF-8" }
@@ -398,6 +414,16 @@ pub fn Input.add_calls(edit self, source: [u8]) {
   }
 
   check_totals(@policy.catalog)
+  @without_rows = left_out(@policy.catalog, rows)
+}
+
+fn left_out(catalog: Catalog, rows: [CallsRow]) -> List<Text> {
+  claim are_left_out(result, catalog, rows)
+
+  var named = Set<Text>()
+  for row in rows { named.add(row.destination) }
+
+  catalog.items.keys().filter(name => not catalog.is_heading(name) and not named.has(name))
 }
 
 // The input is what these two files say, with nothing lost, added or changed.
@@ -406,6 +432,7 @@ pub spec fn is_given_by(input: Input, menu_json: [u8], calls_csv: [u8]) -> Bool 
     and is_read_from(input, file)
     and calls_csv.utf8() is some(text)
     and csv.decode<CallsRow>(text, ',') returns rows
+    and are_left_out(input.without_rows, input.policy.catalog, rows)
     and (every row in rows {
       file.destinations.any(entry => entry.name == row.destination)
     })

@@ -64,6 +64,14 @@ fn read_input(options: Options) -> Input {
   given
 }
 
+// A row that was lost would otherwise pass for a destination that nobody calls.
+fn warn_of_missing_rows(file: cli.File, names: [Text]) {
+  for name in names {
+    message = "{file}: \"{name}\" has no row, so it counts as 0 calls"
+    Log.line("shorter-menus: {system.unquoted_line(message)}")
+  }
+}
+
 // The report has the Go module's totals, which are the ones that the bank already goes by. The
 // promise that they never rise is about our own count, so the two have to agree.
 fn agreed_total_ms(catalog: Catalog, choices: [Choice]) -> Int {
@@ -129,6 +137,11 @@ fn run(options: Options) {
     }
   }
 
+  // Once the files are accepted, the warnings are given however the run ends.
+  claim after read_input(_) returned read {
+    any warn_of_missing_rows(_, names) returned _ { names == read.without_rows }
+  }
+
   // The search is made on those files, and the menu that's reported is as good as what it found,
   // unless that's slower than the current menu.
   claim if succeeds {
@@ -174,6 +187,7 @@ fn run(options: Options) {
   claim never uses files except [files.read, save]
 
   given = read_input(options)
+  warn_of_missing_rows(options.calls, given.without_rows)
   chosen = Plan.choose(given, search.propose(given)) catch e {
     limit = if given.relearn is some(percent) { " within --relearn {percent}" } else { "" }
     message =

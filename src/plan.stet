@@ -103,7 +103,7 @@ pub fn Plan.choose(input: Input, proposal: List<Choice>?) -> Plan {
     always_has_a_choice(result.menu)
   }
 
-  Input { policy, current, relearn } = input
+  Input { policy, current, relearn, .. } = input
   current_breach = find_breach(policy, current)
   if proposal is some(menu) {
     if find_breach(policy, menu) is some(breach) {
