@@ -46,6 +46,17 @@ expect_exit 0 "$PROGRAM" menu.json calls.csv --save menu.json
 expect_exit 0 "$PROGRAM" menu.json calls.csv
 expect_text out "it's unchanged"
 
+# The calls come through a pipe, which the program opens once it has read the menu. So the edit is
+# made during the run.
+cp "$here/small_bank.json" menu.json
+sed 's/For a new PIN/To change your PIN/' menu.json > edited.json
+timeout 60 sh -c 'exec > pipe; cp edited.json menu.json; cat calls.csv' &
+expect_exit 3 "$PROGRAM" menu.json pipe --save menu.json
+wait
+diff "$here/small_bank.out" out
+expect_text err 'menu.json has changed'
+cmp edited.json menu.json
+
 # Runs that save one file at the same time all succeed, and leave one of their menus there, whole.
 for percent in 0 100; do
   expect_exit 0 "$PROGRAM" "$here/small_bank.json" calls.csv --relearn $percent --save "$percent.json"
