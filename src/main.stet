@@ -35,6 +35,10 @@ table Problem | exit_code: u8 {
 
 type Failure { problem: Problem, message: Text }
 
+// The menu file as it was read. `is_to_be_replaced` is whether `--save` named it then, which can't
+// be asked later of a file that's been removed.
+type Original { path: Path, contents: List<u8>, is_to_be_replaced: Bool }
+
 fn read_file(file: cli.File) -> List<u8> {
   io.read(file.path()) catch e { fail Failure { problem: :bad_input, message: e.unquoted() } }
 }
@@ -43,25 +47,30 @@ fn bad_file(file: cli.File, error: BadInput) -> Failure {
   Failure { problem: :bad_input, message: "{file}: {error.message}" }
 }
 
-fn read_input(options: Options) -> Input {
+fn read_input(options: Options) -> (Input, Original) {
   claim if succeeds {
     any io.read(menu_path, _) returned menu_json {
       any io.read(calls_path, _) returned calls_csv {
         menu_path == options.menu.path()
           and calls_path == options.calls.path()
-          and input.is_given_by(result, menu_json, calls_csv)
+          and input.is_given_by(result.0, menu_json, calls_csv)
+          and result.1.path == menu_path
+          and result.1.contents == menu_json
       }
     }
   }
 
-  claim if succeeds { result.relearn == options.relearn }
+  claim if succeeds { result.0.relearn == options.relearn }
 
+  // If a name can't be looked up, `save` asks again and says so.
+  is_to_be_replaced = options.save is some(file)
+    and (io.is_same_file(file.path(), options.menu.path()) catch _ { false })
   menu_json = read_file(options.menu)
   calls_csv = read_file(options.calls)
   var given = input.read_menu(menu_json) catch e { fail bad_file(options.menu, e) }
   given.add_calls(calls_csv) catch e { fail bad_file(options.calls, e) }
   given.relearn = options.relearn
-  given
+  (given, Original { path: options.menu.path(), contents: menu_json, is_to_be_replaced })
 }
 
 // A row that was lost would otherwise pass for a destination that nobody calls.
@@ -88,13 +97,19 @@ fn agreed_total_ms(catalog: Catalog, choices: [Choice]) -> Int {
   theirs
 }
 
-fn save(chosen: Plan, file: cli.File) {
+fn save(chosen: Plan, file: Path, original: Original) {
   claim if fails { fails Failure { problem: :not_saved, .. } }
   claim if succeeds { io.save called }
   claim before io.save(path, contents, _) {
     any menu_file.write(planned) returned text {
-      path == file.path() and identical(planned, chosen) and contents == text.bytes
+      path == file and identical(planned, chosen) and contents == text.bytes
     }
+  }
+
+  // The menu file is only replaced if it has just been found to hold what was read.
+  claim before io.save(path, _, _) {
+    (not original.is_to_be_replaced and last io.is_same_file(path, original.path) returned false)
+      or (last io.read(path, _) returned contents and contents == original.contents)
   }
 
   text = menu_file.write(chosen) catch e {
@@ -105,28 +120,50 @@ fn save(chosen: Plan, file: cli.File) {
   }
 
   was_there = is_known_to_hold(file, text)
-  io.save(file.path(), text) catch e {
-    if was_there or not is_known_to_hold(file, text) {
-      fail Failure { problem: :not_saved, message: "the menu wasn't saved: {e.unquoted()}" }
+  is_edited = is_edited_menu(file, original) catch e { fail not_saved(e) }
+  if is_edited {
+    fail Failure {
+      problem: :not_saved,
+      message: "the menu wasn't saved, since {file} has changed during the run",
     }
+  }
+
+  io.save(file, text) catch e {
+    if was_there or not is_known_to_hold(file, text) { fail not_saved(e) }
 
     // Only the last sync failed. A run that has replaced the file mustn't say that it didn't.
     Log.line("shorter-menus: the menu was saved, but may not survive a power cut: {e}")
   }
 }
 
+fn not_saved(error: io.Error) -> Failure {
+  Failure { problem: :not_saved, message: "the menu wasn't saved: {error.unquoted()}" }
+}
+
+// Returns true if this is the menu file, under any name, and it no longer holds what was read.
+fn is_edited_menu(file: Path, original: Original) -> Bool {
+  (original.is_to_be_replaced or io.is_same_file(file, original.path))
+    and not holds(file, original.contents)
+}
+
 // Only a regular file is read, since reading a pipe could wait forever.
-fn is_known_to_hold(file: cli.File, text: Str) -> Bool {
-  (io.stat(file.path())?.kind is some(:file)
-      and io.read(file.path(), max_bytes: text.size) == text.bytes) catch _ {
-    false
+fn holds(file: Path, contents: [u8]) -> Bool {
+  if io.stat(file)?.kind is not some(:file) { return false }
+  found = io.read(file, max_bytes: contents.size) catch io.Error { reason: :too_large, .. } {
+    return false
   }
+
+  found == contents
+}
+
+fn is_known_to_hold(file: Path, text: Str) -> Bool {
+  holds(file, text) catch _ { false }
 }
 
 fn run(options: Options) {
   // What's printed is the report on a plan for these files' rules, calls and current menu.
   claim if succeeds {
-    any read_input(asked) returned read {
+    any read_input(asked) returned (read, _) {
       any report.write(reported, _) returned text {
         identical(asked, options)
           and identical(reported.policy, read.policy)
@@ -138,14 +175,14 @@ fn run(options: Options) {
   }
 
   // Once the files are accepted, the warnings are given however the run ends.
-  claim after read_input(_) returned read {
+  claim after read_input(_) returned (read, _) {
     any warn_of_missing_rows(_, names) returned _ { names == read.without_rows }
   }
 
   // The search is made on those files, and the menu that's reported is as good as what it found,
   // unless that's slower than the current menu.
   claim if succeeds {
-    any read_input(_) returned read {
+    any read_input(_) returned (read, _) {
       any search.propose(searched, _) returned proposal {
         any report.write(reported, _) returned _ {
           identical(searched, read)
@@ -162,7 +199,7 @@ fn run(options: Options) {
   // The bank is only told that there's no menu if its current one breaks a rule, and the search was
   // made and found nothing as quick.
   claim if fails Failure { problem: :no_menu, .. } {
-    any read_input(_) returned read {
+    any read_input(_) returned (read, _) {
       any search.propose(searched, _) returned proposal {
         identical(searched, read)
           and not keeps_rules(read.policy, read.current)
@@ -176,9 +213,13 @@ fn run(options: Options) {
 
   // A menu is saved just if that was asked for. It's the one in the report, which is printed first.
   claim if succeeds and options.save is not none { save returned _ }
-  claim before save(saved, file) {
+  claim before save(_, _, original) {
+    any read_input(_) returned (_, read) { identical(original, read) }
+  }
+
+  claim before save(saved, file, _) {
     options.save is some(asked)
-      and identical(file, asked)
+      and file == asked.path()
       and any report.write(reported, _) returned text {
         identical(saved, reported) and io.printed() == text.bytes
       }
@@ -186,7 +227,7 @@ fn run(options: Options) {
 
   claim never uses files except [files.read, save]
 
-  given = read_input(options)
+  (given, original) = read_input(options)
   warn_of_missing_rows(options.calls, given.without_rows)
   chosen = Plan.choose(given, search.propose(given)) catch e {
     limit = if given.relearn is some(percent) { " within --relearn {percent}" } else { "" }
@@ -205,7 +246,7 @@ fn run(options: Options) {
     fail Failure { problem: :no_report, message: "the output is incomplete: {e.text()}" }
   }
 
-  if options.save is some(file) { save(chosen, file) }
+  if options.save is some(file) { save(chosen, file.path(), original) }
 }
 
 fn main() -> u8 {
