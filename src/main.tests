@@ -227,6 +227,15 @@ test "a menu with one choice stays if the rules leave no way to be rid of it" {
   expect Log.lines.is_empty()
 }
 
+const quiet_corner_json: Str = embed "../test/one_choice/quiet_corner.json"
+const quiet_corner_report: Str = embed "../test/one_choice/quiet_corner.out"
+
+test "a seldom used menu with one choice goes, though busy ones have to stay" {
+  calls = "destination,calls\nm,5\nn,2\no,4\np,3\nq,5\nr,5000\ns,2000\nt,1000\nu,2000\nv,600\nw,2000\nx,200\n"
+  expect run_on(quiet_corner_json, calls) == 0
+  expect Stdout.out == quiet_corner_report
+}
+
 const later_report: Str = embed "../test/stages/later_80.out"
 
 test "next month starts from the saved menu, where a retired key stays retired" {
