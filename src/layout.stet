@@ -168,6 +168,9 @@ fn Node.moved(self) -> Int {
   if @parent == @home { 0 } else { 1 }
 }
 
+// Returns every destination and heading, even one that isn't in use.
+pub fn Layout.choices(self) -> List<Id> { List.filled_by(@nodes.size - 1, at => at + 1) }
+
 pub fn Layout.is_open(self, menu: Id) -> Bool {
   menu == main_menu or @nodes[menu].parent is not none
 }
@@ -294,7 +297,7 @@ fn Layout.add_faults(edit self, menu: Id, sign: Int) {
 }
 
 // The main menu may have just one, so it doesn't count.
-fn Layout.has_one_choice(self, menu: Id) -> Bool {
+pub fn Layout.has_one_choice(self, menu: Id) -> Bool {
   menu != main_menu and @nodes[menu].children.size == 1
 }
 

@@ -26,9 +26,10 @@ pub type Limits = firm | soft
 
 type Neighbors = all | rarer
 
-// Makes one random change, or none if the one that was drawn isn't allowed.
-pub fn change(edit layout: Layout, limits: Limits, edit rng: Rng) {
-  id = rng.between(1, layout.nodes.size - 1)
+// Makes one random change that starts with one of these choices, or none if the one that was drawn
+// isn't allowed.
+pub fn change(edit layout: Layout, among: [Id], limits: Limits, edit rng: Rng) {
+  id = among[rng.below(among.size)]
   if not layout.nodes[id].is_movable() { return }
 
   mark = layout.mark()

@@ -19,6 +19,9 @@ const max_penalty_ratio = 1000.0  // The highest penalty, over a round's first t
 const max_soft_choices = 80       // A larger bank gets no more steps, since each is slower there.
 const max_soft_breaches = 3       // A bank that's further from fitting isn't worth the time.
 
+// Around one heading, more choices than this get no more steps.
+const max_nearby_choices = 20
+
 // What soft limits charge for each breach, each call that's overspent and each menu with one
 // choice.
 type Penalties { breach_ms: F64, overspent_ms: F64, one_choice_ms: F64 }
@@ -35,6 +38,8 @@ pub fn propose(input: Input, effort: Size = full_effort) -> List<Choice>? {
   layout.avoid_one_choice_menus(current_ms)
   if layout.score.one_choice_menus == 0 or layout.score.overtime_ms > 0 { return layout.outline() }
 
+  var unspent = copy layout
+
   // The search goes on from the current menus if they're better, so that it can't end up worse.
   descend(edit layout)
   current.avoid_one_choice_menus(current_ms)
@@ -42,7 +47,45 @@ pub fn propose(input: Input, effort: Size = full_effort) -> List<Choice>? {
 
   improve(edit layout, effort, :firm, edit rng)
   improve(edit layout, effort, :soft, edit rng)
-  layout.outline()
+  if layout.score.one_choice_menus == 0 { return layout.outline() }
+
+  // The time that went on one such menu might have paid for two, so the quickest layout is
+  // revisited as well.
+  revisit(edit layout, current_ms, effort, edit rng)
+  revisit(edit unspent, current_ms, effort, edit rng)
+  if unspent.score < layout.score { unspent.outline() } else { layout.outline() }
+}
+
+// Searches around each menu that has one choice, with the rest left at its best. A search of the
+// whole menu can miss a change that only just fits the limit on time, since it's disturbing so much
+// else. The spare time is let out in parts, so that the menus that are cheapest to be rid of go
+// first.
+fn revisit(edit layout: Layout, max_time_ms: Int, effort: Size, edit rng: Rng) {
+  start_ms = layout.score.time_ms
+  for divisor in [8, 4, 2, 1] {
+    layout.avoid_one_choice_menus(start_ms + (max_time_ms - start_ms) / divisor)
+    headings = layout.choices().filter(id => layout.has_one_choice(id))
+    for heading in headings {
+      [only] = layout.nodes[heading].children else continue
+      near = nearby(layout, heading)
+
+      // Between them, the headings get no more steps than one round of the whole search.
+      steps = effort * min(min(near.size, max_nearby_choices), layout.nodes.size / headings.size)
+
+      // It's as hot as this choice's own callers make it, however busy the other menus are.
+      temperature = F64(layout.nodes[only].calls + 1) * F64(layout.nodes[only].prompt_ms)
+      anneal(edit layout, near, steps, temperature, :soft, edit rng)
+    }
+
+    descend(edit layout)
+  }
+}
+
+// Returns the heading above this one, or else this one, and all that's approved under that.
+fn nearby(layout: Layout, heading: Id) -> List<Id> {
+  above = layout.nodes[heading].parent else panic("a heading with a choice is in a menu")
+  top = if above == main_menu { heading } else { above }
+  layout.choices().filter(id => id == top or layout.nodes[id].approved.has(top))
 }
 
 // Returns the quickest layout that was found to keep the rules, however few choices its menus have.
@@ -72,18 +115,25 @@ fn improve(edit layout: Layout, effort: Size, limits: Limits, edit rng: Rng) {
   descend(edit layout)
   for _ in 0..rounds {
     temperature = F64(layout.score.time_ms) / F64(layout.nodes.size)
-    anneal(edit layout, steps, temperature, limits, edit rng)
+    anneal(edit layout, layout.choices(), steps, temperature, limits, edit rng)
     descend(edit layout)
   }
 
   // Even the end of a round is too hot to notice the rarest destinations, or a move that saves
   // nothing. A cold one settles those.
-  anneal(edit layout, steps, 0.0, :firm, edit rng)
+  anneal(edit layout, layout.choices(), steps, 0.0, :firm, edit rng)
   descend(edit layout)
 }
 
 // Wanders from layout to layout as it cools, and then goes back to the best one that it met.
-fn anneal(edit layout: Layout, steps: Int, first_temperature: F64, limits: Limits, edit rng: Rng) {
+fn anneal(
+  edit layout: Layout,
+  among: [Id],
+  steps: Int,
+  first_temperature: F64,
+  limits: Limits,
+  edit rng: Rng,
+) {
   cooling = cooling_ratio.pow(1.0 / F64(steps))
 
   // At its lowest, the penalty for overspending every call is about that for one breach.
@@ -98,7 +148,7 @@ fn anneal(edit layout: Layout, steps: Int, first_temperature: F64, limits: Limit
   for _ in 0..steps {
     before = layout.score
     mark = layout.mark()
-    regroup.change(edit layout, limits, edit rng)
+    regroup.change(edit layout, among, limits, edit rng)
     if layout.score < best {
       best = layout.score
       layout.keep()
