@@ -8,6 +8,9 @@ import random
 import caller
 from solved_banks import AGENT, FREE_KEYS, approve, random_calls, with_keys
 
+# The sizes and seeds of banks for which the first search finds no menu.
+UNLUCKY = [(30, 5647), (30, 6583), (45, 6572)]
+
 
 def random_tree(rng, names, depth, room, headings):
     """Offers these names in an uneven tree, and adds the headings that it makes up to `headings`."""
@@ -75,6 +78,12 @@ def check_that_a_menu_is_found():
             assert caller.new_menu(bank, rows), f"{size} destinations, seed {seed}: exit code 1 wasn't deserved"
 
 
+def check_that_one_unlucky_search_is_not_the_last():
+    for size, seed in UNLUCKY:
+        bank, rows, _ = tight_bank(random.Random(seed), size)
+        assert caller.new_menu(bank, rows), f"{size} destinations, seed {seed}: exit code 1 wasn't deserved"
+
+
 def check_that_it_is_as_quick_as_the_hidden_one():
     for size, seed in [(45, 150), (45, 114), (30, 477)]:
         bank, rows, hidden = tight_bank(random.Random(seed), size)
@@ -91,4 +100,5 @@ def check_that_it_is_as_quick_as_the_hidden_one():
 
 if __name__ == "__main__":
     check_that_a_menu_is_found()
+    check_that_one_unlucky_search_is_not_the_last()
     check_that_it_is_as_quick_as_the_hidden_one()
