@@ -19,6 +19,9 @@ const max_penalty_ratio = 1000.0  // The highest penalty, over a round's first t
 const max_soft_choices = 80       // A larger bank gets no more steps, since each is slower there.
 const max_soft_breaches = 3       // A bank that's further from fitting isn't worth the time.
 
+// Even on the tightest banks that were seen, only about one search in four gets stuck.
+const max_restarts = 3
+
 // Around one heading, more choices than this get no more steps.
 const max_nearby_choices = 20
 
@@ -31,10 +34,10 @@ type Penalties { breach_ms: F64, overspent_ms: F64, one_choice_ms: F64 }
 pub fn propose(input: Input, effort: Size = full_effort) -> List<Choice>? {
   var current = try Layout.of_current(input.policy, input.current, input.relearn)
   var rng = random.new(1)
-  var layout = try quickest(current, effort, edit rng)
+  current_ms = total_ms(input.policy.catalog, input.current)
+  var layout = try quickest(current, current_ms, effort, edit rng)
 
   // Being rid of a menu with one choice is worth any of the saving, but no more than that.
-  current_ms = total_ms(input.policy.catalog, input.current)
   layout.avoid_one_choice_menus(current_ms)
   if layout.score.one_choice_menus == 0 or layout.score.overtime_ms > 0 { return layout.outline() }
 
@@ -89,7 +92,19 @@ fn nearby(layout: Layout, heading: Id) -> List<Id> {
 }
 
 // Returns the quickest layout that was found to keep the rules, however few choices its menus have.
-fn quickest(current: Layout, effort: Size, edit rng: Rng) -> Layout? {
+// A search can get stuck by bad luck, so one that would end in a refusal is started again.
+fn quickest(current: Layout, max_time_ms: Int, effort: Size, edit rng: Rng) -> Layout? {
+  var best = search_from(current, effort, edit rng)
+  for _ in 0..max_restarts {
+    if best.score.keeps_rules() and best.score.time_ms <= max_time_ms { break }
+    found = search_from(current, effort, edit rng)
+    if found.score < best.score { best = found }
+  }
+
+  if best.score.keeps_rules() { best } else { none }
+}
+
+fn search_from(current: Layout, effort: Size, edit rng: Rng) -> Layout {
   var layout = copy current
   improve(edit layout, effort, :firm, edit rng)
   if layout.score.breaches > 0
@@ -101,7 +116,7 @@ fn quickest(current: Layout, effort: Size, edit rng: Rng) -> Layout? {
   // Soft limits come last, since by themselves they do worse on large banks with many approvals.
   if layout.score.breaches <= max_soft_breaches { improve(edit layout, effort, :soft, edit rng) }
 
-  if layout.score.keeps_rules() { layout } else { none }
+  layout
 }
 
 fn improve(edit layout: Layout, effort: Size, limits: Limits, edit rng: Rng) {

@@ -157,7 +157,7 @@ fn Tally.expect_best(edit self, seed: Int, bank: Input) -> Int? {
 
 // The search doesn't promise the best menu, so these banks are fixed and not generated.
 test "on small banks, it finds the best menu that there is, or rightly finds none" {
-  set_time_limit(120s)
+  set_time_limit(480s)
   var tally = Tally {}
   for seed in 0..100 { _ = tally.expect_best(seed, random_bank(u64(seed))) }
 
@@ -165,7 +165,7 @@ test "on small banks, it finds the best menu that there is, or rightly finds non
 }
 
 test "it does so too where no choice can leave its reserved heading unless another takes its place" {
-  set_time_limit(120s)
+  set_time_limit(480s)
   var tally = Tally {}
   for seed in 0..100 { _ = tally.expect_best(seed, cramped_bank(u64(seed))) }
 
@@ -173,7 +173,7 @@ test "it does so too where no choice can leave its reserved heading unless anoth
 }
 
 test "it does so too with a limit on relearning, and where the free keys run out" {
-  set_time_limit(120s)
+  set_time_limit(480s)
   var tally = Tally {}, limited = 0
   for seed in 0..100 {
     bank = staged_bank(u64(seed))
@@ -185,7 +185,7 @@ test "it does so too with a limit on relearning, and where the free keys run out
 }
 
 test "it does so too where earlier stages have retired keys" {
-  set_time_limit(120s)
+  set_time_limit(480s)
   var tally = Tally {}, limited = 0
   for seed in 0..60 {
     unlisted_ms = least_ms(all_costs(staged_bank(u64(seed))))
