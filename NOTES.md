@@ -1,11 +1,7 @@
 # Notes
 
 ## Open questions
-- **What if a menu with one choice can't be avoided?** Its heading may be reserved with nothing else
-  approved for it, `--relearn` may leave no share or no key to move its choice, or every script
-  without it may be slower than the current one. Rules 1 to 9 come first, so such a menu isn't
-  needless, and it's printed and saved with exit code 0 and no remark. The alternatives are to warn
-  of it, or to refuse with exit code 1.
+None.
 
 ## Rules that must always hold
 1. I can reach every destination, and in exactly one way.
