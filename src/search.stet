@@ -67,7 +67,7 @@ fn revisit(edit layout: Layout, max_time_ms: Int, effort: Size, edit rng: Rng) {
   start_ms = layout.score.time_ms
   for divisor in [8, 4, 2, 1] {
     layout.avoid_one_choice_menus(start_ms + (max_time_ms - start_ms) / divisor)
-    headings = layout.choices().filter(id => layout.has_one_choice(id))
+    headings = layout.choices().filter(id => layout.has_one_choice(id) and not is_stuck(layout, id))
     for heading in headings {
       [only] = layout.nodes[heading].children else continue
       near = nearby(layout, heading)
@@ -82,6 +82,11 @@ fn revisit(edit layout: Layout, max_time_ms: Int, effort: Size, edit rng: Rng) {
 
     descend(edit layout)
   }
+}
+
+// A reserved heading can't be dropped, so it needs a second choice that's approved under it.
+fn is_stuck(layout: Layout, heading: Id) -> Bool {
+  layout.nodes[heading].is_reserved and layout.nodes.count(node => node.approved.has(heading)) < 2
 }
 
 // Returns the heading above this one, or else this one, and all that's approved under that.
