@@ -36,6 +36,7 @@ None.
   that are reserved in every menu. The main menu may have just one.
   - Of the scripts that keep the rules and are no slower than the current one, the answer has the
     fewest menus with one choice, and is the quickest with that few.
+  - Rules 1 to 9 come first, so one that they leave no way to avoid isn't needless.
   - One in the current script isn't bad input, and goes even if that saves no time.
   - If the quickest script that's found has none, it's the answer.
   - "No quicker menu was found" leaves aside any that has more menus with one choice.
