@@ -134,14 +134,6 @@ proof fn stay_safe(plans: [Plan], saved: [Input], at: Int, keys: [Text], goal: T
 proof fn saving_keeps_headings(file: Input, plan: Plan) {
   require starts_from(file, plan)
   claim has_same_headings(file.policy.catalog, plan.policy.catalog)
-
-  prove every name: Text {
-    file.policy.catalog.items.has(name) == file.policy.catalog.items.keys().has(name)
-  }
-
-  prove every name: Text {
-    file.policy.catalog.items.has(name) == plan.policy.catalog.items.has(name)
-  }
 }
 
 proof fn stage_keeps_keys_safe(
@@ -169,7 +161,6 @@ proof fn stage_keeps_keys_safe(
 
   chosen = plan.menu[at]
   if names_heading(plan.policy.catalog, chosen.name) {
-    prove plan.menu[at + 1].under == under + [chosen.name]
     stage_keeps_keys_safe(earlier, plan, retired, keys[1..], under + [chosen.name], goal)
   }
 }
