@@ -72,9 +72,9 @@ None.
     current menu that keeps the rules if it has fewer menus with one choice.
 - `retired_keys` are checked with or without `--relearn`. A destination has no menu, so one that
   lists a key is refused.
-- FILE counts as the menu file if the two names lead to one file when it's read, or just before
-  saving. If it's been removed or can't be read by then, it isn't saved, and the exit code is 3. Only
-  its contents are compared, so it's saved if it was rewritten with the same ones.
+- The FILE of `--save` is the menu file if both names lead to one file at the start, or just before
+  saving. If it's been removed or can't be read by then, it isn't saved, and the exit code is 3.
+  Only its contents are compared, so it's saved if it was rewritten with the same ones.
 - If the disk fails only after FILE has been replaced, the run succeeds, with a warning that the
   file may not survive a power cut.
 - A saved file leaves out a prompt that's just "For NAME". A menu of over 256 levels can't be read,
