@@ -47,5 +47,5 @@ pub fn bank_policy() -> Policy {
 }
 
 // The same bank, as the files that describe it.
-pub const bank_json: Str = embed "../test/small_bank.json"
-pub const bank_csv = "destination,calls\nloans,10\npin,5\nlost,20\nbalance,100\n"
+pub const bank_json: Str = embed "../test/banks/small/menu.json"
+pub const bank_csv: Str = embed "../test/banks/small/calls.csv"

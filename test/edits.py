@@ -6,9 +6,8 @@ import pathlib
 import subprocess
 import tempfile
 
-HERE = pathlib.Path(__file__).parent
-MENU, REPORT = (HERE / "small_bank.json").read_text(), (HERE / "small_bank.out").read_text()
-CALLS = "destination,calls\nloans,10\npin,5\nlost,20\nbalance,100\n"
+BANK = pathlib.Path(__file__).parent / "banks" / "small"
+MENU, CALLS, REPORT = ((BANK / name).read_text() for name in ["menu.json", "calls.csv", "report.out"])
 EDITED = MENU.replace("a new PIN", "a NEW PIN")
 
 # Stet itself says this of any save over a file that has a hard link.

@@ -1,0 +1,2 @@
+destination,calls
+lost card,12

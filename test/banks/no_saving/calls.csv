@@ -1,0 +1,3 @@
+destination,calls
+balance,60
+payments,40
