@@ -89,6 +89,22 @@ test "a menu that can't be bettered is printed as it is" {
     """)
 }
 
+test "a heading's own limit on keys may be higher than the general one" {
+  expect_report(bank("own_limit"), "", "own_limit/report.out")
+}
+
+test "a current menu that's too deep is repaired" {
+  expect_report(bank("too_deep"), "", "too_deep/report.out")
+}
+
+test "reserved choices keep their keys, while the others may leave a reserved heading" {
+  expect_report(bank("reserved_submenu"), "", "reserved_submenu/report.out")
+}
+
+test "a destination's rows add up, and an average's half a millisecond goes up" {
+  expect_report(bank("monthly_rows"), "", "monthly_rows/report.out")
+}
+
 // ---- Refusals
 
 fn small_with_too_few_keys() -> Bank { bank("small").edited(`"max_keys": 4`, `"max_keys": 2`) }
@@ -99,9 +115,19 @@ test "rules that no menu can keep give exit code 1" {
   expect_refusal(small_with_too_few_keys(), "", 1, message)
 }
 
+test "so does a broken rule that can't be repaired without costing time" {
+  message = `"advice" is under a heading that isn't approved for it, and no menu was found that keeps the rules and is as quick`
+  expect_refusal(bank("unapproved"), "", 1, message)
+}
+
 test "a mistake in the menu file gives exit code 2" {
   message = `menu.json: "loans" shares its key with another choice`
   expect_refusal(small_with_a_shared_key(), "", 2, message)
+}
+
+test "so do two names that differ only in their spaces" {
+  message = `menu.json: "lost card" and "lost  card" look the same in the script`
+  expect_refusal(bank("look_alikes"), "", 2, message)
 }
 
 test "a mistake in the calls file gives exit code 2" {
@@ -270,6 +296,11 @@ test "a retired key that's offered gives exit code 2" {
   expect_refusal(bank("retired").edited(`["3"]`, `["3", "5"]`), "--relearn 25", 2, message)
 }
 
+test "so does a retired key on a destination, even without --relearn" {
+  files = bank("two_choices").edited(`"name": "loans"}`, `"name": "loans", "retired_keys": ["5"]}`)
+  expect_refusal(files, "", 2, `menu.json: "loans" has no menu, so it can't have retired keys`)
+}
+
 test "after two stages, the example's first keys for Make a payment reach it or nothing" {
   example = Bank { menu: example_json, calls: example_csv }
   options = "--relearn 40 --save menu.json"
@@ -300,6 +331,13 @@ test "a full disk gives exit code 3 after the report, and leaves the file as it 
   expect run_on(small, "--save menu.json") == 3
   expect Stdout.out == bank_file("small/report.out") and io.read_text("menu.json") == small.menu
   expect Log.lines[0].starts_with("shorter-menus: the menu wasn't saved: menu.json")
+}
+
+test "a folder that isn't there gives exit code 3 after the report, and no file is written" {
+  expect run_on(bank("two_choices"), "--relearn 0 --save missing/next.json") == 3
+  expect Stdout.out == bank_file("two_choices/relearn_0.out")
+  expect Log.lines[0].starts_with("shorter-menus: the menu wasn't saved")
+  expect Fs.files.keys() == ["menu.json", "calls.csv"]
 }
 
 test "wherever the disk fails, the exit code says whether the file was replaced" {

@@ -1,0 +1,3 @@
+destination,calls
+lost card,5
+lost  card,7

@@ -1,0 +1,3 @@
+destination,calls
+loans,5
+balance,15
