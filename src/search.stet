@@ -2,32 +2,23 @@
 // simulated annealing. It always draws the same random numbers, so the same input gives the same
 // menu.
 import random { Rng }
+import ./annealing { anneal, descend, improve }
 import ./input { Input }
-import ./layout { Id, Layout, Score, main_menu }
+import ./layout { Id, Layout, main_menu }
 import ./menu { Choice, total_ms }
-import ./regroup { Limits }
 import ./repair
 
-// These were tuned on menus of 30 to 125 destinations, where longer rounds gained very little.
-const rounds = 8
+// This was tuned on menus of 30 to 125 destinations, where longer rounds gained very little.
 const full_effort = 2000
-const cooling_ratio = 0.001  // A round's last temperature, as a part of its first.
 
-// These are for soft limits, and were tuned on banks of 20 to 60 destinations that only just fit.
-const penalty_step = 1.01
-const max_penalty_ratio = 1000.0  // The highest penalty, over a round's first temperature.
-const max_soft_choices = 80       // A larger bank gets no more steps, since each is slower there.
-const max_soft_breaches = 3       // A bank that's further from fitting isn't worth the time.
+// A bank that's further from fitting than this isn't worth the time that soft limits take.
+const max_soft_breaches = 3
 
 // Even on the tightest banks that were seen, only about one search in four gets stuck.
 const max_restarts = 3
 
 // Around one heading, more choices than this get no more steps.
 const max_nearby_choices = 20
-
-// What soft limits charge for each breach, each call that's overspent and each menu with one
-// choice.
-type Penalties { breach_ms: F64, overspent_ms: F64, one_choice_ms: F64 }
 
 // Returns the best menu that was found, or none if none of them kept the rules. In each round,
 // `effort` changes are tried for each destination and heading.
@@ -122,130 +113,4 @@ fn search_from(current: Layout, effort: Size, edit rng: Rng) -> Layout {
   if layout.score.breaches <= max_soft_breaches { improve(edit layout, effort, :soft, edit rng) }
 
   layout
-}
-
-fn improve(edit layout: Layout, effort: Size, limits: Limits, edit rng: Rng) {
-  choices = if limits is :soft {
-    min(layout.nodes.size, max_soft_choices)
-  } else {
-    layout.nodes.size
-  }
-
-  steps = effort * choices
-  descend(edit layout)
-  for _ in 0..rounds {
-    temperature = F64(layout.score.time_ms) / F64(layout.nodes.size)
-    anneal(edit layout, layout.choices(), steps, temperature, limits, edit rng)
-    descend(edit layout)
-  }
-
-  // Even the end of a round is too hot to notice the rarest destinations, or a move that saves
-  // nothing. A cold one settles those.
-  anneal(edit layout, layout.choices(), steps, 0.0, :firm, edit rng)
-  descend(edit layout)
-}
-
-// Wanders from layout to layout as it cools, and then goes back to the best one that it met.
-fn anneal(
-  edit layout: Layout,
-  among: [Id],
-  steps: Int,
-  first_temperature: F64,
-  limits: Limits,
-  edit rng: Rng,
-) {
-  cooling = cooling_ratio.pow(1.0 / F64(steps))
-
-  // At its lowest, the penalty for overspending every call is about that for one breach.
-  all_calls = 1.0 + F64(layout.nodes[main_menu].children.sum(id => layout.nodes[id].calls))
-  var best = layout.score, temperature = first_temperature
-  var penalties = Penalties {
-    breach_ms: first_temperature,
-    overspent_ms: first_temperature / all_calls,
-    one_choice_ms: first_temperature,
-  }
-
-  for _ in 0..steps {
-    before = layout.score
-    mark = layout.mark()
-    regroup.change(edit layout, among, limits, edit rng)
-    if layout.score < best {
-      best = layout.score
-      layout.keep()
-    } else {
-      stands = match limits {
-        :firm => is_accepted(before, layout.score, temperature, edit rng)
-        :soft => is_worth_its_penalty(before, layout.score, temperature, penalties, edit rng)
-      }
-
-      if not stands { layout.undo(mark) }
-    }
-
-    temperature *= cooling
-
-    // Under soft limits, this keeps the layout near the edge of what's allowed. Once the time is
-    // over its limit, a menu with one choice may be what it takes to get back under.
-    unwanted = if layout.score.overtime_ms > 0 { 0 } else { layout.score.one_choice_menus }
-    highest = first_temperature * max_penalty_ratio
-    penalties = Penalties {
-      breach_ms: adjusted(penalties.breach_ms, layout.score.breaches).clamp(temperature, highest),
-      overspent_ms: adjusted(penalties.overspent_ms, layout.score.overspent)
-        .clamp(temperature / all_calls, highest),
-      one_choice_ms: adjusted(penalties.one_choice_ms, unwanted).clamp(temperature, highest),
-    }
-  }
-
-  layout.undo()
-}
-
-fn adjusted(penalty_ms: F64, faults: Int) -> F64 {
-  penalty_ms * if faults > 0 { penalty_step } else { 1.0 / penalty_step }
-}
-
-// A change may cost some time, even beyond the limit, and the more so the hotter it is. It may
-// never add a breach or a menu with one choice, or overspend.
-fn is_accepted(before: Score, after: Score, temperature: F64, edit rng: Rng) -> Bool {
-  if temperature == 0.0 { return after <= before }
-  if Score { ..after, overtime_ms: 0 } <= Score { ..before, overtime_ms: 0 } { return true }
-  if after.breaches > before.breaches or after.overspent > before.overspent { return false }
-  if after.one_choice_menus > before.one_choice_menus { return false }
-  rng.chance((F64(before.time_ms - after.time_ms) / temperature).exp())
-}
-
-// Like `is_accepted`, but each of those faults only counts as some more listening time.
-fn is_worth_its_penalty(
-  before: Score,
-  after: Score,
-  temperature: F64,
-  penalties: Penalties,
-  edit rng: Rng,
-) -> Bool {
-  cost_ms = F64(after.time_ms - before.time_ms)
-    + penalties.breach_ms * F64(after.breaches - before.breaches)
-    + penalties.overspent_ms * F64(after.overspent - before.overspent)
-    + penalties.one_choice_ms * F64(after.one_choice_menus - before.one_choice_menus)
-  cost_ms <= 0.0 or rng.chance((-cost_ms / temperature).exp())
-}
-
-// Moves one choice at a time to another menu, for as long as that improves the score.
-fn descend(edit layout: Layout) {
-  loop {
-    start = layout.score
-    for id in 1..layout.nodes.size {
-      for menu in [main_menu] + layout.nodes[id].approved { move_if_better(edit layout, id, menu) }
-    }
-
-    if layout.score == start { return }
-  }
-}
-
-fn move_if_better(edit layout: Layout, id: Id, menu: Id) {
-  if not (layout.nodes[id].is_movable() and layout.is_open(menu) and layout.fits(id, menu)) {
-    return
-  }
-
-  before = layout.score
-  layout.move(id, menu)
-  layout.close_emptied()
-  if layout.score < before { layout.keep() } else { layout.undo() }
 }
