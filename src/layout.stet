@@ -27,12 +27,18 @@ pub data Node {
   children: List<Id> = [],
 }
 
-// Lower is better, and an earlier field outweighs a later one.
+// What the score asks for, once the rules are kept.
+pub type Goal =
+  | quickest
+  | fewest_one_choice_menus(max_time_ms: Int)  // Among the layouts that take no longer than this.
+
+// Lower is better, and an earlier field outweighs a later one. `overtime_ms` and `one_choice_menus`
+// are 0 while the goal is just the quickest layout.
 pub data Score {
   breaches: Int = 0,          // Choices that have no room or no key, and empty reserved headings.
   overspent: Int = 0,         // Calls that have new keys to learn, beyond those that may.
-  overtime_ms: Int = 0,       // Listening time beyond the limit of `avoid_one_choice_menus`.
-  one_choice_menus: Int = 0,  // These aren't counted until that's called.
+  overtime_ms: Int = 0,       // Listening time beyond the goal's limit.
+  one_choice_menus: Int = 0,  // Headings that have just one choice.
   time_ms: Int = 0,
   moved: Int = 0,  // This keeps things where callers know them, unless a move saves time.
 }
@@ -44,9 +50,9 @@ pub fn Score.keeps_rules(self) -> Bool { @breaches == 0 and @overspent == 0 }
 pub type Layout {
   pub readonly nodes: List<Node>,
   pub readonly score: Score = Score {},
+  goal: Goal = :quickest,
   max_depth: Size,
   min_kept_calls: Int,            // How many calls have to keep their routes.
-  max_time_ms: Int? = none,       // It's set once menus with one choice are being avoided.
   journal: List<(Id, Id?)> = [],  // The moves since `keep`, each with the parent that it left.
 }
 
@@ -80,15 +86,22 @@ pub fn Layout.of_current(policy: Policy, current: [Choice], relearn: Percent? = 
   layout
 }
 
-// From now on, a menu with one choice counts for more than any time, up to this much in all.
-pub fn Layout.avoid_one_choice_menus(edit self, max_time_ms: Int) {
-  @max_time_ms = max_time_ms
-  @score.overtime_ms = max(@score.time_ms - max_time_ms, 0)
-  @score.one_choice_menus = 0
-  for menu in 0..@nodes.size {
-    if @has_one_choice(menu) { @score.one_choice_menus += 1 }
+// Scores the layout by this goal from now on.
+pub fn Layout.aim_for(edit self, goal: Goal) {
+  @goal = goal
+  @score.overtime_ms = @overtime_ms()
+  @score.one_choice_menus = if goal is :quickest { 0 } else { @one_choice_menus() }
+}
+
+fn Layout.overtime_ms(self) -> Int {
+  match @goal {
+    :quickest => 0
+    :fewest_one_choice_menus(max_time_ms) => max(@score.time_ms - max_time_ms, 0)
   }
 }
+
+// Counts them whatever the goal is.
+pub fn Layout.one_choice_menus(self) -> Int { @choices().count(id => @has_one_choice(id)) }
 
 fn unplaced_nodes(policy: Policy, current: [Choice], keeps_keys: Bool) -> List<Node> {
   var ids = Map<Text, Id>()
@@ -287,13 +300,13 @@ fn Layout.set_parent(edit self, id: Id, menu: Id?) {
   }
 
   @score.moved += @nodes[id].moved()
-  if @max_time_ms is some(limit) { @score.overtime_ms = max(@score.time_ms - limit, 0) }
+  @score.overtime_ms = @overtime_ms()
 }
 
 // Adds what's wrong with one menu to the score, or with a sign of -1 takes it away.
 fn Layout.add_faults(edit self, menu: Id, sign: Int) {
   @score.breaches += sign * @nodes[menu].breaches()
-  if @max_time_ms is not none and @has_one_choice(menu) { @score.one_choice_menus += sign }
+  if @goal is not :quickest and @has_one_choice(menu) { @score.one_choice_menus += sign }
 }
 
 // The main menu may have just one, so it doesn't count.

@@ -76,12 +76,12 @@ test "once they're avoided, a menu with one choice is worse than any time within
   layout.send("pin", "")
   expect layout.score < slower
 
-  layout.avoid_one_choice_menus(slower.time_ms)
+  layout.aim_for(:fewest_one_choice_menus(slower.time_ms))
   quicker = layout.score
   layout.undo()
   expect quicker.one_choice_menus == 1 and layout.score < quicker
 
-  layout.avoid_one_choice_menus(slower.time_ms - 1)
+  layout.aim_for(:fewest_one_choice_menus(slower.time_ms - 1))
   expect layout.score.overtime_ms == 1 and layout.score > quicker
 }
 
@@ -132,7 +132,7 @@ test "after any moves, the score counts the headings with one choice, and the ti
   policy = Policy { ..bank_policy(), max_depth: 3, max_keys: 12 }
   var layout = bank_layout(policy)
   limit_ms = layout.score.time_ms
-  layout.avoid_one_choice_menus(limit_ms)
+  layout.aim_for(:fewest_one_choice_menus(limit_ms))
   start = layout.score
   for (id, menu) in moves {
     if id == main_menu or not layout.is_open(menu) or not layout.fits(id, menu) { continue }

@@ -29,14 +29,14 @@ pub fn propose(input: Input, effort: Size = full_effort) -> List<Choice>? {
   var layout = try quickest(current, current_ms, effort, edit rng)
 
   // Being rid of a menu with one choice is worth any of the saving, but no more than that.
-  layout.avoid_one_choice_menus(current_ms)
+  layout.aim_for(:fewest_one_choice_menus(current_ms))
   if layout.score.one_choice_menus == 0 or layout.score.overtime_ms > 0 { return layout.outline() }
 
   var unspent = copy layout
 
   // The search goes on from the current menus if they're better, so that it can't end up worse.
   descend(edit layout)
-  current.avoid_one_choice_menus(current_ms)
+  current.aim_for(:fewest_one_choice_menus(current_ms))
   if current.score < layout.score { layout = current }
 
   improve(edit layout, effort, :firm, edit rng)
@@ -57,7 +57,7 @@ pub fn propose(input: Input, effort: Size = full_effort) -> List<Choice>? {
 fn revisit(edit layout: Layout, max_time_ms: Int, effort: Size, edit rng: Rng) {
   start_ms = layout.score.time_ms
   for divisor in [8, 4, 2, 1] {
-    layout.avoid_one_choice_menus(start_ms + (max_time_ms - start_ms) / divisor)
+    layout.aim_for(:fewest_one_choice_menus(start_ms + (max_time_ms - start_ms) / divisor))
     headings = layout.choices().filter(id => layout.has_one_choice(id) and not is_stuck(layout, id))
     for heading in headings {
       [only] = layout.nodes[heading].children else continue
