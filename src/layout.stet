@@ -103,6 +103,11 @@ fn Layout.overtime_ms(self) -> Int {
 // Counts them whatever the goal is.
 pub fn Layout.one_choice_menus(self) -> Int { @choices().count(id => @has_one_choice(id)) }
 
+// A tie goes to the first. The two should have the same goal.
+pub fn better_of(take first: Layout, take second: Layout) -> Layout {
+  if second.score < first.score { second } else { first }
+}
+
 fn unplaced_nodes(policy: Policy, current: [Choice], keeps_keys: Bool) -> List<Node> {
   var ids = Map<Text, Id>()
   for name in current.map(choice => "{choice.name}") + policy.catalog.items.keys() {
