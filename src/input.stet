@@ -2,9 +2,9 @@
 import csv
 import json { Json }
 import unicode
-import ./menu { Catalog, Choice, Item, Key, KeyLimit, Kind, keypad }
-import ./policy { Policy, ReservedKey, RetiredKey, find_defect, is_usable }
-import ./relearn { Percent, is_offered }
+import ./menu { Catalog, Choice, Item, Key, KeyLimit, Kind, MenuKey, is_offered, keypad }
+import ./policy { Policy, ReservedKey, find_defect, is_usable }
+import ./relearn { Percent }
 
 // The rules and the calls, and the menu that's in use today. That menu is usable, but it may break
 // a limit or an approval, since those can be newer than it is. `relearn` is the option of that
@@ -154,9 +154,9 @@ spec fn reserved_lines(entries: [ChoiceEntry], under: [Text]) -> [Line] {
 }
 
 // This key is in the list beside a heading's menu, or in that of a menu below it.
-spec fn is_listed(retired: RetiredKey, heading: Text?, listed: [Key], menu: [ChoiceEntry]) -> Bool {
-  (retired.heading == heading and listed.has(retired.key)) or any entry in menu {
-    is_listed(retired, entry.name, entry.retired_keys, entry.menu)
+spec fn is_listed(menu_key: MenuKey, heading: Text?, listed: [Key], menu: [ChoiceEntry]) -> Bool {
+  (menu_key.heading == heading and listed.has(menu_key.key)) or any entry in menu {
+    is_listed(menu_key, entry.name, entry.retired_keys, entry.menu)
   }
 }
 
@@ -174,9 +174,8 @@ spec fn is_read_from(input: Input, file: MenuFile) -> Bool {
     and has_limits_of(input.policy, file)
     and lines(input.current) == all_lines(file.menu, [])
     and lines(input.policy.reserved_choices) == reserved_lines(file.menu, [])
-    and every retired: RetiredKey {
-      input.policy.retired_keys.has(retired)
-        == is_listed(retired, none, file.retired_keys, file.menu)
+    and every each: MenuKey {
+      input.policy.retired_keys.has(each) == is_listed(each, none, file.retired_keys, file.menu)
     }
 }
 
@@ -298,12 +297,10 @@ fn read_reserved_keys(entries: [ReservedKeyEntry]) -> List<ReservedKey> {
 }
 
 // Returns the keys that are listed beside a menu, and then those of each menu below it.
-fn read_retired_keys(heading: Text?, listed: [Key], menu: [ChoiceEntry]) -> List<RetiredKey> {
-  claim every retired: RetiredKey {
-    result.has(retired) == is_listed(retired, heading, listed, menu)
-  }
+fn read_retired_keys(heading: Text?, listed: [Key], menu: [ChoiceEntry]) -> List<MenuKey> {
+  claim every each: MenuKey { result.has(each) == is_listed(each, heading, listed, menu) }
 
-  listed.map(key => RetiredKey { heading, key })
+  listed.map(key => MenuKey { heading, key })
     + menu.flat_map(entry => read_retired_keys(entry.name, entry.retired_keys, entry.menu))
 }
 

@@ -22,6 +22,10 @@ pub data Catalog { items: Map<Text, Item> }
 // it, and the choices of one menu come in the order that they're announced.
 pub data Choice { name: Text, key: Key, under: List<Text> = [] }
 
+// A key of one menu, whether or not a choice has it. The menu is known by its own heading, wherever
+// that is, and the main menu has none.
+pub data MenuKey { heading: Text?, key: Key }
+
 pub fn Catalog.is_heading(self, name: Str) -> Bool {
   @items.get(name) is some(item) and item.kind is :heading(_)
 }
@@ -41,6 +45,19 @@ pub fn Catalog.calls(self) -> Int { @items.values().sum(item => item.calls()) }
 // Returns true if a caller who is going to `goal` passes through the menu that has this choice.
 pub fn Choice.is_on_the_way_to(self, goal: Choice) -> Bool {
   @under.size <= goal.under.size and goal.under[..@under.size] == @under
+}
+
+pub spec fn offers(menu: [Choice], menu_key: MenuKey) -> Bool {
+  any choice in menu {
+    choice.under.last() == menu_key.heading and choice.key == menu_key.key
+  }
+}
+
+// Returns true if a choice has this key in its menu.
+pub fn is_offered(menu: [Choice], menu_key: MenuKey) -> Bool {
+  claim result == offers(menu, menu_key)
+
+  menu.any(choice => choice.under.last() == menu_key.heading and choice.key == menu_key.key)
 }
 
 // How long a caller listens to reach `menu[at]`. In each menu on the way, they hear every prompt up

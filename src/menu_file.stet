@@ -39,7 +39,7 @@ pub fn write(plan: Plan) -> Text {
     input.read_menu(result) returns next and starts_from(next, plan)
   }
 
-  text = file_text(Policy { ..plan.policy, retired_keys: plan.retired_keys() }, plan.menu)
+  text = file_text(Policy { ..plan.policy, retired_keys: plan.next_retired_keys() }, plan.menu)
   if not is_next_start(input.read_menu(text), plan) { panic("a saved file means something else") }
   text
 }
@@ -51,7 +51,7 @@ fn is_next_start(next: Input, plan: Plan) -> Bool {
     and next.policy.reserved_keys == plan.policy.reserved_keys
     and next.policy.reserved_choices.all(choice => plan.policy.reserved_choices.has(choice))
     and plan.policy.reserved_choices.all(choice => next.policy.reserved_choices.has(choice))
-    and next.policy.retired_keys == plan.retired_keys()
+    and next.policy.retired_keys == plan.next_retired_keys()
     and has_same_items(next.policy.catalog, plan.policy.catalog)
 }
 

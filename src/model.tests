@@ -2,8 +2,8 @@
 // words, and calls none of the program's logic.
 import random { Rng }
 import ./input { Input }
-import ./menu { Catalog, Choice, Item, keypad }
-import ./policy { Policy, ReservedKey, RetiredKey }
+import ./menu { Catalog, Choice, Item, MenuKey, keypad }
+import ./policy { Policy, ReservedKey }
 
 const headings: List<Text> = ["h1", "h2", "h3"]
 const destinations: List<Text> = ["a", "b", "c", "d", "e"]
@@ -102,7 +102,7 @@ pub fn later_bank(seed: u64) -> Input {
           choice => (choice.under.last() else "") == heading and choice.key == key
         )
       if not is_taken and rng.chance(share) {
-        bank.policy.retired_keys.push(RetiredKey {
+        bank.policy.retired_keys.push(MenuKey {
           heading: if heading == "" { none } else { heading },
           key,
         })

@@ -2,13 +2,13 @@
 // here, and the claims say that no Plan can skip that check.
 import ./input { Input }
 import ./menu {
-  Catalog, Choice, exact_one_choice_menus, exact_total, exact_wait, one_choice_menus, total_ms,
-  wait_ms,
+  Catalog, Choice, MenuKey, exact_one_choice_menus, exact_total, exact_wait, is_offered,
+  one_choice_menus, total_ms, wait_ms,
 }
-import ./policy { Breach, Policy, RetiredKey, find_breach, keeps_rules }
+import ./policy { Breach, Policy, find_breach, keeps_rules }
 import ./relearn {
-  Percent, is_easy_to_follow, is_offered, is_within_share, keys_keep_meanings,
-  known_keys_lead_nowhere_else, offers_none_of, retired_after, retires_old_keys,
+  Percent, is_easy_to_follow, is_within_share, keys_keep_meanings, known_keys_lead_nowhere_else,
+  offers_none_of, retired_after, retires_old_keys,
 }
 import ./route { Arrival, Route, dial, exact_arrival, exact_route, route_to }
 
@@ -132,7 +132,7 @@ pub fn Plan.choose(input: Input, proposal: List<Choice>?) -> Plan {
 
 // Returns the keys that the next stage mustn't give out. Without `--relearn`, keys change their
 // meanings anyway, so there are none.
-pub fn Plan.retired_keys(self) -> List<RetiredKey> {
+pub fn Plan.next_retired_keys(self) -> List<MenuKey> {
   claim if @relearn is none {
     result.size == 0
   } else {

@@ -1,6 +1,5 @@
 import sim
 import tasks
-import ./policy { RetiredKey }
 import ./samples { bank_menu, bank_policy, outline }
 
 fn bank() -> Input { Input { policy: bank_policy(), current: bank_menu() } }
@@ -120,7 +119,7 @@ test "nor is one that reuses a key or changes too many, if relearning is limited
 
 test "nor is one that takes a retired key, though without a limit it may" {
   promoted = outline(["3 balance", "4 lost", "1 loans", "5 pin"])
-  retired_keys: List<RetiredKey> = [RetiredKey { heading: none, key: "5" }]
+  retired_keys: List<MenuKey> = [MenuKey { heading: none, key: "5" }]
   listed = Input { ..bank(), policy: Policy { ..bank_policy(), max_keys: 5, retired_keys } }
   expect Plan.choose(listed, promoted).menu == promoted
 

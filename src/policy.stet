@@ -2,14 +2,10 @@
 //
 // The statements call none of the program's code. If they did, a slip there would change the rule
 // along with its test, and the proof would still pass.
-import ./menu { Catalog, Choice, Key, KeyLimit }
+import ./menu { Catalog, Choice, Key, KeyLimit, MenuKey }
 
 // A key that means the same in every menu, such as 0 for an agent. It's announced last.
 pub data ReservedKey { key: Key, prompt: Text }
-
-// A key that callers may remember from an earlier stage. Its menu is known by its own heading,
-// wherever that is, and the main menu has none.
-pub data RetiredKey { heading: Text?, key: Key }
 
 pub data Policy {
   catalog: Catalog,
@@ -17,7 +13,7 @@ pub data Policy {
   max_depth: Size,  // The main menu alone has a depth of 1.
   reserved_keys: List<ReservedKey> = [],
   reserved_choices: List<Choice> = [],  // These have to stay on their key, in their menu.
-  retired_keys: List<RetiredKey> = [],  // With `--relearn`, no choice may take one of these.
+  retired_keys: List<MenuKey> = [],     // Those that the menu file lists, from earlier stages.
 }
 
 // How a menu breaks the rules. Each case has the name of a destination or a heading.

@@ -1,8 +1,8 @@
 // The rules that `--relearn` adds, so that regular callers can follow a change of menu. As in
 // policy.stet, each is stated for the prover, and then tested by code that the statement doesn't
 // call.
-import ./menu { Catalog, Choice, keypad }
-import ./policy { RetiredKey, names_heading }
+import ./menu { Catalog, Choice, MenuKey, is_offered, keypad, offers }
+import ./policy { names_heading }
 import ./route { exact_arrival, exact_route, route_to }
 
 // The share of the calls that may have new keys to learn.
@@ -24,29 +24,23 @@ spec fn has_menu(menu: [Choice], heading: Text?) -> Bool {
   any choice in menu { choice.under.last() == heading }
 }
 
-spec fn offers(menu: [Choice], retired: RetiredKey) -> Bool {
-  any choice in menu {
-    choice.under.last() == retired.heading and choice.key == retired.key
-  }
-}
-
-pub spec fn offers_none_of(menu: [Choice], retired: [RetiredKey]) -> Bool {
+pub spec fn offers_none_of(menu: [Choice], retired: [MenuKey]) -> Bool {
   every each in retired { not offers(menu, each) }
 }
 
 // The key was listed or offered in its menu, and isn't offered there now.
-spec fn is_left(key: RetiredKey, listed: [RetiredKey], current: [Choice], menu: [Choice]) -> Bool {
+spec fn is_left(key: MenuKey, listed: [MenuKey], current: [Choice], menu: [Choice]) -> Bool {
   (listed.has(key) or offers(current, key)) and not offers(menu, key)
 }
 
 // Each of the new menus retires those keys, and no others.
 pub spec fn retires_old_keys(
-  retired: [RetiredKey],
-  listed: [RetiredKey],
+  retired: [MenuKey],
+  listed: [MenuKey],
   current: [Choice],
   menu: [Choice],
 ) -> Bool {
-  every each: RetiredKey {
+  every each: MenuKey {
     retired.has(each) == (has_menu(menu, each.heading) and is_left(each, listed, current, menu))
   }
 }
@@ -95,16 +89,9 @@ pub proof fn known_keys_lead_nowhere_else(
   }
 }
 
-// Returns true if a choice has this key in its menu.
-pub fn is_offered(menu: [Choice], retired: RetiredKey) -> Bool {
-  claim result == offers(menu, retired)
-
-  menu.any(choice => choice.under.last() == retired.heading and choice.key == retired.key)
-}
-
 // Returns the keys that are retired once `menu` has replaced `current`. A heading that's dropped
 // needs no list, since the key that led to it is retired.
-pub fn retired_after(listed: [RetiredKey], current: [Choice], menu: [Choice]) -> List<RetiredKey> {
+pub fn retired_after(listed: [MenuKey], current: [Choice], menu: [Choice]) -> List<MenuKey> {
   claim retires_old_keys(result, listed, current, menu)
 
   var headings = List<Text?>()
@@ -114,9 +101,9 @@ pub fn retired_after(listed: [RetiredKey], current: [Choice], menu: [Choice]) ->
     headings.push_unique(choice.under.last())
   }
 
-  var retired = List<RetiredKey>()
+  var retired = List<MenuKey>()
   for at, heading in headings {
-    invariant every each: RetiredKey {
+    invariant every each: MenuKey {
       retired.has(each)
         == (headings[..at].has(each.heading) and is_left(each, listed, current, menu))
     }
@@ -130,16 +117,16 @@ pub fn retired_after(listed: [RetiredKey], current: [Choice], menu: [Choice]) ->
 // Returns those of one menu, in the order that keys are given out.
 fn retired_in(
   heading: Text?,
-  listed: [RetiredKey],
+  listed: [MenuKey],
   current: [Choice],
   menu: [Choice],
-) -> List<RetiredKey> {
-  claim every each: RetiredKey {
+) -> List<MenuKey> {
+  claim every each: MenuKey {
     result.has(each) == (each.heading == heading and is_left(each, listed, current, menu))
   }
 
-  keys = keypad.map(key => RetiredKey { heading, key })
-  prove every each: RetiredKey { keys.has(each) == (each.heading == heading) }
+  keys = keypad.map(key => MenuKey { heading, key })
+  prove every each: MenuKey { keys.has(each) == (each.heading == heading) }
   keys.filter(
     each => (listed.has(each) or is_offered(current, each)) and not is_offered(menu, each)
   )

@@ -3,10 +3,10 @@
 // The keys that once reached a destination always either still do, or stop at a retired key. That
 // key stays retired for as long as its menu can be reached by the keys before it.
 import ./input { Input }
-import ./menu { Catalog, Choice }
+import ./menu { Catalog, Choice, MenuKey }
 import ./menu_file { starts_from }
 import ./plan { Plan }
-import ./policy { Policy, RetiredKey, is_usable, keys_lead_to, name_has_one_choice, names_heading }
+import ./policy { Policy, is_usable, keys_lead_to, name_has_one_choice, names_heading }
 import ./relearn { retires_old_keys }
 import ./route { exact_arrival }
 
@@ -56,7 +56,7 @@ pub proof fn old_keys_never_misdial(plans: [Plan], saved: [Input], keys: [Text],
 spec fn are_safe(
   catalog: Catalog,
   menu: [Choice],
-  retired: [RetiredKey],
+  retired: [MenuKey],
   keys: [Text],
   under: [Text],
   goal: Text,
@@ -75,7 +75,7 @@ spec fn are_safe(
 proof fn safe_keys_lead_nowhere_else(
   catalog: Catalog,
   menu: [Choice],
-  retired: [RetiredKey],
+  retired: [MenuKey],
   keys: [Text],
   under: [Text],
   goal: Text,
@@ -139,7 +139,7 @@ proof fn saving_keeps_headings(file: Input, plan: Plan) {
 proof fn stage_keeps_keys_safe(
   earlier: Catalog,
   plan: Plan,
-  retired: [RetiredKey],
+  retired: [MenuKey],
   keys: [Text],
   under: [Text],
   goal: Text,
@@ -155,7 +155,7 @@ proof fn stage_keeps_keys_safe(
     heading_has_one_menu(plan.policy, plan.menu, under)
     known = plan.current.first_where(choice => choice.under == under and choice.key == keys[0])
       else return
-    prove retired.has(RetiredKey { heading: known.under.last(), key: known.key })
+    prove retired.has(MenuKey { heading: known.under.last(), key: known.key })
     return
   }
 
