@@ -120,7 +120,7 @@ test "after any moves, the score is overspent just if too many routes have chang
 
   layout.close_emptied()
   expect (layout.score.overspent == 0)
-    == is_easy_to_follow(policy.catalog, bank_menu(), layout.outline(), percent)
+    == is_easy_to_follow(policy, bank_menu(), layout.outline(), percent)
 
   layout.undo()
   expect layout.score == start

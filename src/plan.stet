@@ -2,8 +2,8 @@
 // here, and the claims say that no Plan can skip that check.
 import ./input { Input }
 import ./menu {
-  Catalog, Choice, MenuKey, exact_one_choice_menus, exact_total, exact_wait, is_offered,
-  one_choice_menus, total_ms, wait_ms,
+  Catalog, Choice, MenuKey, exact_one_choice_menus, exact_total, exact_wait, one_choice_menus,
+  total_ms, wait_ms,
 }
 import ./policy { Breach, Policy, find_breach, keeps_rules }
 import ./relearn {
@@ -110,12 +110,8 @@ pub fn Plan.choose(input: Input, proposal: List<Choice>?) -> Plan {
       panic("the search broke a rule: {breach.message()}")
     }
 
-    if relearn is some(percent) and not is_easy_to_follow(policy.catalog, current, menu, percent) {
+    if relearn is some(percent) and not is_easy_to_follow(policy, current, menu, percent) {
       panic("the search broke a rule of --relearn")
-    }
-
-    if relearn is not none and policy.retired_keys.any(retired => is_offered(menu, retired)) {
-      panic("the search gave out a retired key")
     }
 
     saved_ms = total_ms(policy.catalog, current) - total_ms(policy.catalog, menu)

@@ -2,7 +2,7 @@
 // policy.stet, each is stated for the prover, and then tested by code that the statement doesn't
 // call.
 import ./menu { Catalog, Choice, MenuKey, is_offered, keypad, offers }
-import ./policy { names_heading }
+import ./policy { Policy, names_heading }
 import ./route { exact_arrival, exact_route, route_to }
 
 // The share of the calls that may have new keys to learn.
@@ -132,17 +132,21 @@ fn retired_in(
   )
 }
 
+// Returns true if going from `current` to `menu` keeps all the rules of `--relearn`.
 pub fn is_easy_to_follow(
-  catalog: Catalog,
+  policy: Policy,
   current: [Choice],
   menu: [Choice],
   percent: Percent,
 ) -> Bool {
   claim result
-    == (keys_keep_meanings(current, menu) and is_within_share(catalog, current, menu, percent))
+    == (keys_keep_meanings(current, menu)
+      and offers_none_of(menu, policy.retired_keys)
+      and is_within_share(policy.catalog, current, menu, percent))
 
   keeps_meanings(current, menu)
-    and relearned_calls(catalog, current, menu) <= allowed_calls(catalog, percent)
+    and not policy.retired_keys.any(retired => is_offered(menu, retired))
+    and relearned_calls(policy.catalog, current, menu) <= allowed_calls(policy.catalog, percent)
 }
 
 fn keeps_meanings(current: [Choice], menu: [Choice]) -> Bool {

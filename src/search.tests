@@ -228,7 +228,7 @@ test "a limited proposal keeps all the rules, and is no worse than reordering ea
   proposal = propose(bank, effort: 20)
   if proposal is some(menu) {
     expect find_breach(bank.policy, menu) is none
-    expect is_easy_to_follow(catalog, bank.current, menu, try bank.relearn)
+    expect is_easy_to_follow(bank.policy, bank.current, menu, try bank.relearn)
   }
 
   if find_breach(bank.policy, bank.current) is none {
