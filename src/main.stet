@@ -4,14 +4,15 @@
 import cli
 import io
 import system
+import ./failure { Failure }
 import ./input { BadInput, Input }
 import ./menu { Catalog, Choice }
-import ./menu_file
 import ./old_module
 import ./plan { Plan, is_better }
 import ./policy { keeps_rules }
 import ./relearn { Percent }
 import ./report { Totals }
+import ./saving { Original, read_original, save }
 import ./search
 
 // Regroups a telephone menu to cut the time that callers spend listening.
@@ -26,21 +27,8 @@ Options is cli.Cli {
   menu as "MENU", calls as "CALLS", relearn as "--relearn PERCENT", save as "--save FILE"
 }
 
-table Problem | exit_code: u8 {
-  no_menu     | 1
-  bad_input   | 2
-  no_report   | 3
-  not_saved   | 3
-}
-
-type Failure { problem: Problem, message: Text }
-
-// The menu file as it was read. `is_to_be_replaced` is whether `--save` named it then, which can't
-// be asked later of a file that's been removed.
-type Original { path: Path, contents: List<u8>, is_to_be_replaced: Bool }
-
-fn read_file(file: cli.File) -> List<u8> {
-  io.read(file.path()) catch e { fail Failure { problem: :bad_input, message: e.unquoted() } }
+fn unreadable_file(error: io.Error) -> Failure {
+  Failure { problem: :bad_input, message: error.unquoted() }
 }
 
 fn bad_file(file: cli.File, error: BadInput) -> Failure {
@@ -62,15 +50,15 @@ fn read_input(options: Options) -> (Input, Original) {
 
   claim if succeeds { result.0.relearn == options.relearn }
 
-  // If a name can't be looked up, `save` asks again and says so.
-  is_to_be_replaced = options.save is some(file)
-    and (io.is_same_file(file.path(), options.menu.path()) catch _ { false })
-  menu_json = read_file(options.menu)
-  calls_csv = read_file(options.calls)
-  var given = input.read_menu(menu_json) catch e { fail bad_file(options.menu, e) }
+  original = read_original(options.menu.path(), options.save?.path()) catch e {
+    fail unreadable_file(e)
+  }
+
+  calls_csv = io.read(options.calls.path()) catch e { fail unreadable_file(e) }
+  var given = input.read_menu(original.contents) catch e { fail bad_file(options.menu, e) }
   given.add_calls(calls_csv) catch e { fail bad_file(options.calls, e) }
   given.relearn = options.relearn
-  (given, Original { path: options.menu.path(), contents: menu_json, is_to_be_replaced })
+  (given, original)
 }
 
 // A row that was lost would otherwise pass for a destination that nobody calls.
@@ -95,69 +83,6 @@ fn agreed_total_ms(catalog: Catalog, choices: [Choice]) -> Int {
   }
 
   theirs
-}
-
-fn save(chosen: Plan, file: Path, original: Original) {
-  claim if fails { fails Failure { problem: :not_saved, .. } }
-  claim if succeeds { io.save called }
-  claim before io.save(path, contents, _) {
-    any menu_file.write(planned) returned text {
-      path == file and identical(planned, chosen) and contents == text.bytes
-    }
-  }
-
-  // The menu file is only replaced if it has just been found to hold what was read.
-  claim before io.save(path, _, _) {
-    (not original.is_to_be_replaced and last io.is_same_file(path, original.path) returned false)
-      or (last io.read(path, _) returned contents and contents == original.contents)
-  }
-
-  text = menu_file.write(chosen) catch e {
-    fail Failure {
-      problem: :not_saved,
-      message: "the menu wasn't saved, since it couldn't be read back: {e.message}",
-    }
-  }
-
-  was_there = is_known_to_hold(file, text)
-  is_edited = is_edited_menu(file, original) catch e { fail not_saved(e) }
-  if is_edited {
-    fail Failure {
-      problem: :not_saved,
-      message: "the menu wasn't saved, since {file} has changed during the run",
-    }
-  }
-
-  io.save(file, text) catch e {
-    if was_there or not is_known_to_hold(file, text) { fail not_saved(e) }
-
-    // Only the last sync failed. A run that has replaced the file mustn't say that it didn't.
-    Log.line("shorter-menus: the menu was saved, but may not survive a power cut: {e}")
-  }
-}
-
-fn not_saved(error: io.Error) -> Failure {
-  Failure { problem: :not_saved, message: "the menu wasn't saved: {error.unquoted()}" }
-}
-
-// Returns true if this is the menu file, under any name, and it no longer holds what was read.
-fn is_edited_menu(file: Path, original: Original) -> Bool {
-  (original.is_to_be_replaced or io.is_same_file(file, original.path))
-    and not holds(file, original.contents)
-}
-
-// Only a regular file is read, since reading a pipe could wait forever.
-fn holds(file: Path, contents: [u8]) -> Bool {
-  if io.stat(file)?.kind is not some(:file) { return false }
-  found = io.read(file, max_bytes: contents.size) catch io.Error { reason: :too_large, .. } {
-    return false
-  }
-
-  found == contents
-}
-
-fn is_known_to_hold(file: Path, text: Str) -> Bool {
-  holds(file, text) catch _ { false }
 }
 
 fn run(options: Options) {

@@ -352,17 +352,6 @@ test "wherever the disk fails, the exit code says whether the file was replaced"
   }
 }
 
-test "the menu file isn't replaced if it can't be read to see whether it has changed" {
-  source = bank("small").menu
-  Fs.files["menu.json"] = copy source.bytes
-  chosen = Plan.choose(input.read_menu(source), none)
-  original = Original { path: "menu.json", contents: source.bytes, is_to_be_replaced: true }
-  for _ in 0..2 { Fs.read.answer_next(:failed(:denied)) }
-
-  expect save(chosen, "menu.json", original) fails Failure { problem: :not_saved, .. }
-  expect io.read_text("menu.json") == source
-}
-
 test "a save that's refused gives exit code 3, even if it would have changed nothing" {
   expect run_on(bank("small"), "--save next.json") == 0
   Fs.free_bytes = 0
