@@ -2,7 +2,7 @@
 // an edit that was made to the menu file during the run isn't undone.
 import io
 import ./failure { Failure }
-import ./menu_file
+import ./menu_writer
 import ./plan { Plan }
 
 // The menu file as it was read. `is_to_be_replaced` is whether `--save` named it then, which can't
@@ -24,7 +24,7 @@ pub fn save(chosen: Plan, file: Path, original: Original) {
   claim if fails { fails Failure { problem: :not_saved, .. } }
   claim if succeeds { io.save called }
   claim before io.save(path, contents, _) {
-    any menu_file.write(planned) returned text {
+    any menu_writer.write(planned) returned text {
       path == file and identical(planned, chosen) and contents == text.bytes
     }
   }
@@ -35,7 +35,7 @@ pub fn save(chosen: Plan, file: Path, original: Original) {
       or (last io.read(path, _) returned contents and contents == original.contents)
   }
 
-  text = menu_file.write(chosen) catch e { fail refusal("it couldn't be read back: {e.message}") }
+  text = menu_writer.write(chosen) catch e { fail refusal("it couldn't be read back: {e.message}") }
 
   // A save can fail at its last sync, once the file has been replaced, and the error doesn't say
   // so. Finding the text there afterwards shows it, but only if the text wasn't there before.

@@ -4,7 +4,7 @@
 // key stays retired for as long as its menu can be reached by the keys before it.
 import ./input { Input }
 import ./menu { Catalog, Choice, MenuKey }
-import ./menu_file { starts_from }
+import ./menu_writer { starts_from }
 import ./plan { Plan }
 import ./policy { Policy, is_usable, keys_lead_to, name_has_one_choice, names_heading }
 import ./relearn { retires_old_keys }
