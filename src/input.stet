@@ -1,8 +1,7 @@
-// Reads the menu file and the calls file, and refuses what's wrong with them.
-import csv
+// Reads the menu file, and refuses what's wrong with it.
 import json { Json }
-import unicode
-import ./menu { Catalog, Choice, Item, Key, KeyLimit, Kind, MenuKey, is_offered, keypad }
+import ./look_alikes { appearance, check_names_are_clear }
+import ./menu { Catalog, Choice, Item, Key, KeyLimit, Kind, MenuKey, is_offered }
 import ./policy { Policy, ReservedKey, find_defect, is_usable }
 import ./relearn { Percent }
 
@@ -25,17 +24,6 @@ type Depth = Size where it >= 1, "must be at least 1"
 
 fn is_phrase(text: Str) -> Bool {
   not appearance(text).is_empty() and not text.char_list().any(char => char.is_unsafe_to_print())
-}
-
-// What a reader sees of a text. They can't make out invisible characters, the spaces around it, the
-// kind or number of spaces between its words, or how an accent was typed.
-fn appearance(text: Str) -> Text {
-  var visible = ""
-  for char in text.chars {
-    if not unicode.is_default_ignorable(char) { visible.push_char(char) }
-  }
-
-  unicode.nfc(unicode.words(visible).join(" "))
 }
 
 data MenuFile is Json {
@@ -72,9 +60,6 @@ data ChoiceEntry is Json {
   retired_keys: List<Key> = [],
   menu: List<ChoiceEntry> = [],
 }
-
-data CallsRow { destination: Text, calls: Size }
-CallsRow is csv.Csv
 
 // The item has an entry's words, its length and its approvals, with none added or lost.
 spec fn is_as_written(
@@ -179,7 +164,12 @@ spec fn is_read_from(input: Input, file: MenuFile) -> Bool {
     }
 }
 
-// Every destination starts with no calls. `add_calls` supplies them.
+// The same, of the file's text.
+pub spec fn has_menu_and_rules_of(input: Input, source: [u8]) -> Bool {
+  json.decode_strict<MenuFile>(source) returns file and is_read_from(input, file)
+}
+
+// Every destination starts with no calls. calls_reader.stet supplies them.
 pub fn read_menu(source: [u8]) -> Input {
   claim if succeeds {
     json.decode_strict<MenuFile>(source) returns file
@@ -217,7 +207,7 @@ fn read_catalog(file: MenuFile) -> Catalog {
     add_item(edit catalog, entry.name, item)
   }
 
-  check_names_are_clear(file.destinations)
+  check_names_are_clear(file.destinations.map(entry => "{entry.name}"))
 
   for entry in file.headings {
     kind = Kind.heading(entry.max_keys)
@@ -240,30 +230,6 @@ fn read_catalog(file: MenuFile) -> Catalog {
   }
 
   catalog
-}
-
-// The script says "-> Menu 2-1" of a key that opens a menu, and "-> NAME" of a destination's. Its
-// reader has to be able to tell each of those from all the others.
-fn check_names_are_clear(destinations: [DestinationEntry]) {
-  var names_by_appearance = Map<Text, Text>()
-  for entry in destinations {
-    seen = appearance(entry.name)
-    if is_menu_label(seen) {
-      fail BadInput {
-        message: "\"{entry.name}\" is what the script calls a menu, so it can't be a destination",
-      }
-    }
-
-    if names_by_appearance.get(seen) is some(other) {
-      fail BadInput { message: "\"{other}\" and \"{entry.name}\" look the same in the script" }
-    }
-
-    names_by_appearance[seen] = entry.name
-  }
-}
-
-fn is_menu_label(name: Str) -> Bool {
-  name.strip_prefix("Menu ") is some(route) and route.split('-').all(key => keypad.has(key))
 }
 
 fn new_item(
@@ -350,107 +316,4 @@ fn add_choices(
     outline.push(choice)
     add_choices(entry.menu, choice.under + [choice.name], edit outline, edit reserved)
   }
-}
-
-spec fn calls_in(rows: [CallsRow], name: Text) -> Int {
-  rows.sum(row => if row.destination == name { row.calls } else { 0 })
-}
-
-// Each row is counted once, for the destination that it names. Nothing else about an item changes.
-spec fn has_rows_added(after: Catalog, before: Catalog, rows: [CallsRow]) -> Bool {
-  (every row in rows {
-    before.items.get(row.destination)?.kind is some(:destination(_))
-  })
-    and (every name, _ in after.items { before.items.has(name) })
-    and every name, was in before.items {
-      after.items.get(name) is some(item)
-        and item == Item { ..was, kind: item.kind }
-        and match was.kind {
-          :destination(had) =>
-            item.kind is :destination(calls) and calls == had + calls_in(rows, name)
-          :heading(_) => item.kind == was.kind
-        }
-    }
-}
-
-// These are the destinations that no row names, even with a count of 0.
-spec fn are_left_out(names: [Text], catalog: Catalog, rows: [CallsRow]) -> Bool {
-  every name: Text {
-    names.has(name)
-      == (catalog.items.get(name)?.kind is some(:destination(_))
-        and not rows.any(row => row.destination == name))
-  }
-}
-
-// Adds the counts in a CSV file. A destination may have any number of rows.
-pub fn Input.add_calls(edit self, source: [u8]) {
-  claim if succeeds {
-    source.utf8() is some(text)
-      and csv.decode<CallsRow>(text, ',') returns rows
-      and has_rows_added(@policy.catalog, old @policy.catalog, rows)
-      and are_left_out(@without_rows, @policy.catalog, rows)
-  }
-
-  claim identical(self, Input {
-    ..old self,
-    policy: Policy { ..old @policy, catalog: @policy.catalog },
-    without_rows: @without_rows,
-  })
-
-  text = source.utf8() else fail BadInput { message: "it isn't UTF-8" }
-  rows = csv.decode<CallsRow>(text, ',') catch e { fail BadInput { message: "{e}" } }
-
-  spec before = @policy.catalog
-  for at, row in rows {
-    invariant has_rows_added(@policy.catalog, before, rows[..at])
-
-    not_found = BadInput { message: "\"{row.destination}\" isn't a destination" }
-    edit item = @policy.catalog.items.get(row.destination) else fail not_found
-    :destination(calls) = item.kind else fail not_found
-    item.kind = :destination(Size.of(calls + row.calls) else fail too_large())
-  }
-
-  check_totals(@policy.catalog)
-  @without_rows = left_out(@policy.catalog, rows)
-}
-
-fn left_out(catalog: Catalog, rows: [CallsRow]) -> List<Text> {
-  claim are_left_out(result, catalog, rows)
-
-  var named = Set<Text>()
-  for row in rows { named.add(row.destination) }
-
-  catalog.items.keys().filter(name => not catalog.is_heading(name) and not named.has(name))
-}
-
-// The input is what these two files say, with nothing lost, added or changed.
-pub spec fn is_given_by(input: Input, menu_json: [u8], calls_csv: [u8]) -> Bool {
-  json.decode_strict<MenuFile>(menu_json) returns file
-    and is_read_from(input, file)
-    and calls_csv.utf8() is some(text)
-    and csv.decode<CallsRow>(text, ',') returns rows
-    and are_left_out(input.without_rows, input.policy.catalog, rows)
-    and (every row in rows {
-      file.destinations.any(entry => entry.name == row.destination)
-    })
-    and every name, item in input.policy.catalog.items {
-      if item.kind is :destination(calls) { calls == calls_in(rows, name) }
-    }
-}
-
-// No call can hear more than every prompt. So if that much fits in an Int for all the calls, so
-// does each total that's worked out later, here or in Go.
-fn check_totals(catalog: Catalog) {
-  var calls = 0, prompts_ms = 0
-  for _, item in catalog.items {
-    calls = calls.checked_add(item.calls()) else fail too_large()
-    prompts_ms = prompts_ms.checked_add(item.prompt_ms) else fail too_large()
-  }
-
-  if calls == 0 { fail BadInput { message: "there are no calls" } }
-  if calls.checked_mul(prompts_ms) is none { fail too_large() }
-}
-
-fn too_large() -> BadInput {
-  BadInput { message: "the listening time of these calls is too large to add up" }
 }

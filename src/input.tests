@@ -1,38 +1,4 @@
-import ./menu { total_ms }
-import ./samples { bank_csv, bank_json, bank_menu, bank_policy, outline }
-
-// Returns the complaint about the bank's menu file, once a part of it has been replaced.
-fn menu_error(part: Str, replacement: Str) -> Text {
-  expect bank_json.contains(part)
-  _ = read_menu(bank_json.replace(part, replacement)) catch e { return e.message }
-  "accepted"
-}
-
-fn with_calls(calls_csv: Str) -> Input {
-  var input = read_menu(bank_json)
-  input.add_calls(calls_csv)
-  input
-}
-
-fn calls_error(calls_csv: Str) -> Text {
-  _ = with_calls(calls_csv) catch e { return e.message }
-  "accepted"
-}
-
-test "the files give the menu, the rules and the calls" {
-  input = with_calls(bank_csv)
-  expect input.current == bank_menu()
-  expect Policy { ..input.policy, catalog: bank_policy().catalog } == bank_policy()
-  expect input.policy.catalog.item("pin") == Item {
-    kind: :destination(5),
-    prompt: "For a new PIN",
-    prompt_ms: 3000,
-    approved_under: ["cards", "more"],
-  }
-
-  expect input.policy.catalog.item("loans").prompt == "For loans"
-  expect total_ms(input.policy.catalog, input.current) == 1_065_000
-}
+import ./samples { bank_json, menu_error, outline }
 
 test "a prompt's length is exact to the millisecond, and a heading may have its own limit" {
   source = bank_json.replace(`"cards", "seconds": 2`, `"cards", "seconds": 2.347, "max_keys": 3`)
@@ -96,64 +62,6 @@ test "a retired key has to be a key, listed once, that its menu doesn't offer" {
   expect main_list_error(list).contains("retired") and cards_list_error(list).contains("retired")
 }
 
-test "a destination can't have a name that the script would give a menu" {
-  name = each("Menu 2", "Menu 1-*")
-  expect menu_error(`"loans"`, "\"{name}\"")
-    == "\"{name}\" is what the script calls a menu, so it can't be a destination"
-  expect menu_error(`"loans"`, each(`"Menu"`, `"Menu 2027"`, `"Menu of fees"`)) == "accepted"
-}
-
-test "a space or an invisible character doesn't make a name safe to print" {
-  expect menu_error(`"loans"`, `"Menu 2 "`)
-    == `"Menu 2 " is what the script calls a menu, so it can't be a destination`
-  expect menu_error(`"loans"`, `"pin "`) == `"pin " and "pin" look the same in the script`
-  expect menu_error(`"loans"`, `"\u200b"`)
-    == `"destinations[0].name": must be one line, and not blank`
-}
-
-// A change to a name that a reader can't see, or could take for the table's own padding.
-type Disguise = invisible(at: u8, which: u8) | padded(at: u8, which: u8) | decomposed
-
-fn disguised(name: Str, disguises: [Disguise]) -> Text {
-  invisibles = ["\u{200b}", "\u{200d}", "\u{ad}", "\u{2060}", "\u{feff}", "\u{fe0f}", "\u{34f}"]
-  spaces = [" ", "\u{a0}", "\u{2003}", "\u{202f}", "\u{3000}"]
-
-  var parts = name.char_list().map(char => "{char}")
-  for disguise in disguises {
-    match disguise {
-      :invisible(at, which) =>
-        parts.insert(Int(at) % (parts.size + 1), invisibles[Int(which) % invisibles.size])
-      :padded(at, which) => {
-        gaps = [0, parts.size, parts.find(" ") else 0]
-        parts.insert(gaps[Int(at) % gaps.size], spaces[Int(which) % spaces.size])
-      }
-      :decomposed =>
-        parts = parts.flat_map(part => unicode.nfd(part).char_list().map(char => "{char}"))
-    }
-  }
-
-  parts.join("")
-}
-
-// Returns true if the bank's file is accepted with these names for two of its destinations.
-fn accepts_names(first: Str, second: Str) -> Bool {
-  source = bank_json.replace(`"loans"`, json.quote(first)).replace(`"lost"`, json.quote(second))
-  _ = read_menu(source) catch _ { return false }
-  true
-}
-
-test "a name is accepted only if a reader can tell it from all else that a key may lead to" (
-  disguises: List<Disguise>,
-) {
-  for name in ["Prêt relais", "Menu 2", "Menu 1-*", ""] {
-    expect not accepts_names(disguised(name, disguises), "Prêt relais")
-  }
-
-  for name in ["Pret relais", "prêt relais", "Prêtrelais", "Menu 22", "余额"] {
-    expect accepts_names(disguised(name, disguises), "Prêt relais")
-  }
-}
-
 test "a value that's out of range is refused, with its place" {
   expect menu_error(`"max_keys": 4`, `"max_keys": 13`) == `"max_keys": must be 1 to 12`
   expect menu_error(`"max_depth": 2`, `"max_depth": 0`) == `"max_depth": must be at least 1`
@@ -163,28 +71,4 @@ test "a value that's out of range is refused, with its place" {
   expect menu_error("For a new PIN", each(`a\nb`, " ", `\u001b[2J`))
     == `"destinations[1].prompt": must be one line, and not blank`
   expect menu_error(`"name": "pin"}`, `"name": "pin", "reserve": true}`).contains("reserve")
-}
-
-test "a destination's rows add up, and one with no row has no calls" {
-  catalog = with_calls("month,calls,destination\r\nMay,2,pin\r\nJune,3,pin\r\n").policy.catalog
-  expect catalog.item("pin").calls() == 5 and catalog.item("lost").calls() == 0
-}
-
-test "calls that can't be counted are refused" {
-  expect calls_error("destination,calls\ngifts,1\n") == `"gifts" isn't a destination`
-  expect calls_error("destination,calls\ncards,1\n") == `"cards" isn't a destination`
-  expect calls_error("destination,calls\npin,0\n") == "there are no calls"
-  expect calls_error("destination,calls\npin,-1\n")
-    == "calls: must be at least 0, and not too large, on line 2"
-  expect calls_error("destination,calls\npin,9000000000000000\n") == too_large().message
-}
-
-test "a damaged file is read or refused, without a panic" (position: u16, new_byte: u8) {
-  var menu_bytes = copy bank_json.bytes, calls_bytes = copy bank_csv.bytes
-  menu_bytes[Int(position) % menu_bytes.size] = new_byte
-  calls_bytes[Int(position) % calls_bytes.size] = new_byte
-  _ = read_menu(menu_bytes) catch _ { read_menu(bank_json) }
-
-  var input = read_menu(bank_json)
-  input.add_calls(calls_bytes) catch _ {}
 }

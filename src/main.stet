@@ -4,8 +4,9 @@
 import cli
 import io
 import system
+import ./calls_reader { add_calls, has_calls_of }
 import ./failure { Failure }
-import ./input { BadInput, Input }
+import ./input { BadInput, Input, has_menu_and_rules_of }
 import ./menu { Catalog, Choice }
 import ./old_module
 import ./plan { Plan, is_better }
@@ -36,12 +37,14 @@ fn bad_file(file: cli.File, error: BadInput) -> Failure {
 }
 
 fn read_input(options: Options) -> (Input, Original) {
+  // The input is what these two files say, with nothing lost, added or changed.
   claim if succeeds {
     any io.read(menu_path, _) returned menu_json {
       any io.read(calls_path, _) returned calls_csv {
         menu_path == options.menu.path()
           and calls_path == options.calls.path()
-          and input.is_given_by(result.0, menu_json, calls_csv)
+          and has_menu_and_rules_of(result.0, menu_json)
+          and has_calls_of(result.0, calls_csv)
           and result.1.path == menu_path
           and result.1.contents == menu_json
       }
@@ -56,7 +59,7 @@ fn read_input(options: Options) -> (Input, Original) {
 
   calls_csv = io.read(options.calls.path()) catch e { fail unreadable_file(e) }
   var given = input.read_menu(original.contents) catch e { fail bad_file(options.menu, e) }
-  given.add_calls(calls_csv) catch e { fail bad_file(options.calls, e) }
+  add_calls(edit given, calls_csv) catch e { fail bad_file(options.calls, e) }
   given.relearn = options.relearn
   (given, original)
 }

@@ -1,4 +1,5 @@
 import random
+import ./calls_reader { add_calls }
 import ./input { BadInput }
 import ./model { staged_bank }
 import ./route { Route, dial, route_to }
@@ -19,7 +20,7 @@ test "the new menu is the current one, and an unused heading and a reserved choi
       .replace(`"cards", "seconds": 2`, `"cards", "seconds": 20.05, "max_keys": 3`)
   )
 
-  bank.add_calls(bank_csv)
+  add_calls(edit bank, bank_csv)
   expect write(Plan.choose(bank, search.propose(bank, effort: 20))) == """
     \{
       "max_keys": 4,
@@ -70,7 +71,7 @@ test "over any stages, keys that once reached a destination reach it or nothing"
       calls.add("{name},{4.pow(rng.below(6))}\n")
     }
 
-    bank.add_calls(calls)
+    add_calls(edit bank, calls)
     bank.relearn = rng.choice([10, 50, 100, 100])
     plan = Plan.choose(bank, search.propose(bank, effort: 5)) catch _ { continue }
     for (name, keys) in remembered {

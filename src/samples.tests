@@ -1,4 +1,5 @@
 // Small menus for the tests of several modules.
+import ./input { read_menu }
 import ./menu { Catalog, Choice, Item }
 import ./policy { Policy, ReservedKey }
 
@@ -49,3 +50,10 @@ pub fn bank_policy() -> Policy {
 // The same bank, as the files that describe it.
 pub const bank_json: Str = embed "../test/banks/small/menu.json"
 pub const bank_csv: Str = embed "../test/banks/small/calls.csv"
+
+// Returns the complaint about the bank's menu file, once a part of it has been replaced.
+pub fn menu_error(part: Str, replacement: Str) -> Text {
+  expect bank_json.contains(part)
+  _ = read_menu(bank_json.replace(part, replacement)) catch e { return e.message }
+  "accepted"
+}
