@@ -1,5 +1,5 @@
-import ./input { read_menu }
 import ./menu { total_ms }
+import ./menu_reader { read_menu }
 import ./samples { bank_csv, bank_json, bank_menu, bank_policy }
 
 fn with_calls(calls_csv: Str) -> Input {

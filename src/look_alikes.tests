@@ -1,5 +1,5 @@
 import json
-import ./input { read_menu }
+import ./menu_reader { read_menu }
 import ./samples { bank_json, menu_error }
 
 test "a destination can't have a name that the script would give a menu" {

@@ -6,8 +6,9 @@ import io
 import system
 import ./calls_reader { add_calls, has_calls_of }
 import ./failure { Failure }
-import ./input { BadInput, Input, has_menu_and_rules_of }
+import ./input { BadInput, Input }
 import ./menu { Catalog, Choice }
+import ./menu_reader { has_menu_and_rules_of, read_menu }
 import ./old_module
 import ./plan { Plan, is_better }
 import ./policy { keeps_rules }
@@ -58,7 +59,7 @@ fn read_input(options: Options) -> (Input, Original) {
   }
 
   calls_csv = io.read(options.calls.path()) catch e { fail unreadable_file(e) }
-  var given = input.read_menu(original.contents) catch e { fail bad_file(options.menu, e) }
+  var given = read_menu(original.contents) catch e { fail bad_file(options.menu, e) }
   add_calls(edit given, calls_csv) catch e { fail bad_file(options.calls, e) }
   given.relearn = options.relearn
   (given, original)

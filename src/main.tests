@@ -56,7 +56,7 @@ fn expect_refusal(files: Bank, options: Str, exit_code: u8, message: Str) {
   expect Stdout.out == "" and Log.lines == ["shorter-menus: {message}"]
 }
 
-fn saved_in(file: Path) -> Input { input.read_menu(io.read(file)) }
+fn saved_in(file: Path) -> Input { read_menu(io.read(file)) }
 
 // Lists a menu file's retired keys, each after its heading.
 fn retired_keys_in(file: Path) -> List<Text> {

@@ -1,8 +1,9 @@
 // Writes a menu file with a plan's new menu as the current one. It's laid out for a person to edit,
 // with a line for each entry, and without the fields that would only repeat their defaults.
 import json
-import ./input { Input, Seconds }
+import ./input { Input }
 import ./menu { Catalog, Choice, Item }
+import ./menu_reader { Seconds, read_menu }
 import ./plan { Plan }
 import ./policy { Policy }
 import ./relearn { retires_old_keys }
@@ -35,12 +36,10 @@ pub spec fn starts_from(next: Input, plan: Plan) -> Bool {
 
 // Fails if the next run would refuse the file, as it would one that's nested too deeply.
 pub fn write(plan: Plan) -> Text {
-  claim if succeeds {
-    input.read_menu(result) returns next and starts_from(next, plan)
-  }
+  claim if succeeds { read_menu(result) returns next and starts_from(next, plan) }
 
   text = file_text(Policy { ..plan.policy, retired_keys: plan.next_retired_keys() }, plan.menu)
-  if not is_next_start(input.read_menu(text), plan) { panic("a saved file means something else") }
+  if not is_next_start(read_menu(text), plan) { panic("a saved file means something else") }
   text
 }
 

@@ -9,12 +9,12 @@ import ./search
 const example_json: Str = embed "../example/menu.json"
 
 test "a menu that hasn't changed is written just as the example is" {
-  written = write(Plan.choose(input.read_menu(example_json), none))
+  written = write(Plan.choose(read_menu(example_json), none))
   expect written.lines()[6..] == example_json.replace(".0,", ",").lines()[4..]
 }
 
 test "the new menu is the current one, and an unused heading and a reserved choice are kept" {
-  var bank = input.read_menu(
+  var bank = read_menu(
     bank_json
       .replace(`"name": "balance"}`, `"name": "balance", "reserved": true}`)
       .replace(`"cards", "seconds": 2`, `"cards", "seconds": 20.05, "max_keys": 3`)
@@ -55,8 +55,8 @@ test "any name and any length that's accepted is saved as it is" (name: Text, ms
   source = bank_json
     .replace(`"loans"`, json.quote(name))
     .replace(`"seconds": 4`, "\"seconds\": {ms / 1000}.{(ms % 1000).zero_pad(3)}")
-  bank = input.read_menu(source) catch _ { return }
-  expect input.read_menu(write(Plan.choose(bank, none))) == bank
+  bank = read_menu(source) catch _ { return }
+  expect read_menu(write(Plan.choose(bank, none))) == bank
 }
 
 test "over any stages, keys that once reached a destination reach it or nothing" (seed: u64) {
@@ -64,7 +64,7 @@ test "over any stages, keys that once reached a destination reach it or nothing"
   first = staged_bank(seed)
   var source = file_text(first.policy, first.current)
   for _ in 0..6 {
-    var bank = input.read_menu(source), calls = "destination,calls\n"
+    var bank = read_menu(source), calls = "destination,calls\n"
     for name, item in bank.policy.catalog.items {
       if item.kind is :heading(_) { continue }
       remembered.push_unique((name, route_to(bank.current, name)))

@@ -1,6 +1,6 @@
 // Small menus for the tests of several modules.
-import ./input { read_menu }
 import ./menu { Catalog, Choice, Item }
+import ./menu_reader { read_menu }
 import ./policy { Policy, ReservedKey }
 
 pub fn destination(seconds: Size, calls: Size, take approved_under: List<Text> = []) -> Item {
