@@ -9,7 +9,8 @@ import sys
 from concurrent.futures import ThreadPoolExecutor
 
 sys.path.insert(0, os.path.join(os.path.dirname(__file__), "..", "test"))
-import caller
+import model
+from checks import check_that_a_menu_is_found
 from tight_banks import tight_bank
 
 # The search doesn't promise the best menu, so a few banks may differ by more than the tolerance.
@@ -18,9 +19,8 @@ BANKS, TOLERANCE, MAX_STUCK = 300, 0.01, 15
 
 def gap(seed):
     bank, rows, hidden = tight_bank(random.Random(seed), [20, 30, 45][seed % 3])
-    menus = [caller.new_menu(bank | {"menu": current}, rows) for current in (bank["menu"], hidden)]
-    assert all(menus), f"seed {seed}: exit code 1 wasn't deserved"
-    totals = [caller.total_ms(bank, rows, menu) for menu in menus]
+    menus = [check_that_a_menu_is_found(f"seed {seed}", start, rows) for start in (bank, bank | {"menu": hidden})]
+    totals = [model.total_ms(bank, rows, menu) for menu in menus]
     return max(totals) / min(totals) - 1
 
 

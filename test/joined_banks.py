@@ -7,7 +7,8 @@ import itertools
 import random
 from collections import Counter, defaultdict, namedtuple
 
-import caller
+import model
+from checks import check_that_a_menu_is_found
 from solved_banks import AGENT, menu_ms, with_keys
 
 # One way to arrange a department, with the time that's spent below its heading.
@@ -18,7 +19,7 @@ Department = namedtuple("Department", "top items calls scripts")
 def all_scripts(top, items, calls):
     """Returns every script that keeps the rules, with the quickest first."""
     subheadings = [name for name in items if name not in calls and name != top]
-    lengths = {name: caller.prompt_ms(entry) for name, entry in items.items()}
+    lengths = {name: model.prompt_ms(entry) for name, entry in items.items()}
 
     def is_approved(route):
         return all(set(route[:at]) <= set(items[name]["approved_under"]) for at, name in enumerate(route))
@@ -66,7 +67,7 @@ def department(rng, top):
 def joined_bank(rng):
     """Returns a bank, its calls, and the fewest menus with one choice in any script that's no slower."""
     parts = [department(rng, f"t{number}") for number in range(rng.randint(2, 8))]
-    parts.sort(key=lambda part: -sum(part.calls.values()) / caller.prompt_ms(part.items[part.top]))
+    parts.sort(key=lambda part: -sum(part.calls.values()) / model.prompt_ms(part.items[part.top]))
 
     # All the time that there is to spare comes from the quiet departments.
     current = [rng.choice(part.scripts[:3]) if max(part.calls.values()) < 10 else part.scripts[0] for part in parts]
@@ -94,7 +95,8 @@ def joined_bank(rng):
 
 def needless_menus(seed):
     bank, rows, fewest = joined_bank(random.Random(seed))
-    return len(caller.one_choice_headings(bank, caller.new_menu(bank, rows))) - fewest
+    menu = check_that_a_menu_is_found(f"seed {seed}", bank, rows)
+    return len(model.one_choice_headings(bank, menu)) - fewest
 
 
 if __name__ == "__main__":

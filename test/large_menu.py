@@ -3,7 +3,8 @@
 script as a caller would, and checks each rule and each figure against what it hears."""
 import random
 
-import caller
+import model
+from checks import check_that_a_menu_is_found
 
 MAX_KEYS, MAX_DEPTH = 10, 4
 rng = random.Random(1)
@@ -41,12 +42,12 @@ bank = {
     "menu": current,
 }
 
-menu = caller.new_menu(bank, rows)
-assert caller.total_ms(bank, rows, menu) < caller.total_ms(bank, rows, current) / 3
+menu = check_that_a_menu_is_found("with no limit", bank, rows)
+assert model.total_ms(bank, rows, menu) < model.total_ms(bank, rows, current) / 3
 
-before, after = caller.waits(bank, current), caller.waits(bank, menu)
+before, after = model.waits(bank, current), model.waits(bank, menu)
 assert any(after[name] > before[name] for name in before), "the list of delays wasn't tried"
 
 # A tenth of the calls may have new keys, which buys only a part of that saving.
-staged_ms = caller.total_ms(bank, rows, caller.new_menu(bank, rows, relearn=10))
-assert caller.total_ms(bank, rows, menu) < staged_ms < caller.total_ms(bank, rows, current) / 3
+staged_ms = model.total_ms(bank, rows, check_that_a_menu_is_found("at 10%", bank, rows, relearn=10))
+assert model.total_ms(bank, rows, menu) < staged_ms < model.total_ms(bank, rows, current) / 3

@@ -3,8 +3,9 @@
 import random
 import statistics
 
-import caller
+import model
 import solved_banks
+from checks import check_that_a_menu_is_found
 
 # The search doesn't promise the best menu, so these banks are fixed. On 360 of their kinds, it was
 # at most 0.15% slower than the best.
@@ -20,11 +21,10 @@ for kind, make in KINDS.items():
     excesses = []
     for size in [20, 30, 45, 60, 80, 100]:
         bank, rows, best_ms = make(random.Random(size), size)
-        assert caller.total_ms(bank, rows, bank["menu"]) > 1.1 * best_ms, "there's too little to find"
+        assert model.total_ms(bank, rows, bank["menu"]) > 1.1 * best_ms, "there's too little to find"
 
-        menu = caller.new_menu(bank, rows)
-        assert menu, f"{kind}, {size} destinations: exit code 1 wasn't deserved"
-        excesses.append(caller.total_ms(bank, rows, menu) / best_ms - 1)
+        menu = check_that_a_menu_is_found(f"{kind}, {size} destinations", bank, rows)
+        excesses.append(model.total_ms(bank, rows, menu) / best_ms - 1)
         assert 0 <= excesses[-1] <= MAX_EXCESS, f"{kind}, {size} destinations: {excesses[-1]:.3%} over the best"
 
     assert statistics.mean(excesses) <= MAX_MEAN_EXCESS, f"{kind}: {excesses}"

@@ -5,10 +5,10 @@ has no heading with one choice. Its current menu has none either."""
 import itertools
 import math
 
-import caller
+import model
 
 AGENT = {"key": "0", "prompt": "To speak to an agent"}
-FREE_KEYS = caller.KEYPAD.replace("0", "")
+FREE_KEYS = model.KEYPAD.replace("0", "")
 
 
 def with_keys(choices):
@@ -23,7 +23,7 @@ def random_calls(rng, names):
 
 
 def approve(items, menu):
-    for choice, under, _, _ in caller.dial(items, menu):
+    for choice, under, _, _ in model.walk(items, menu):
         entry = items[choice["name"]]
         entry["approved_under"] = sorted({*entry["approved_under"], *under})
 
@@ -76,9 +76,9 @@ def planted(rng, size, keeps_rules):
         ],
         "menu": current,
     }
-    approve(caller.entries(bank), with_keys(best) + (current if keeps_rules else []))
-    assert not caller.breaches(bank, with_keys(best)) and not caller.one_choice_headings(bank, with_keys(best))
-    assert caller.total_ms(bank, rows, with_keys(best)) == total_ms(pattern)
+    approve(model.entries(bank), with_keys(best) + (current if keeps_rules else []))
+    assert not model.breaches(bank, with_keys(best)) and not model.one_choice_headings(bank, with_keys(best))
+    assert model.total_ms(bank, rows, with_keys(best)) == total_ms(pattern)
     return bank, rows, total_ms(pattern)
 
 
@@ -96,7 +96,7 @@ def least_total_ms(items, rows, top, kept=()):
     """Tries every place for each item under the heading `top`, with at most three levels below it.
 
     `kept` has the routes of any destinations that have to stay where they are."""
-    calls, lengths = dict(rows), {name: caller.prompt_ms(entry) for name, entry in items.items()}
+    calls, lengths = dict(rows), {name: model.prompt_ms(entry) for name, entry in items.items()}
     subheadings = [name for name in items if name not in calls and name != top]
     destinations = sorted(calls, key=lambda name: -calls[name])
 
@@ -173,7 +173,7 @@ def departments(rng, size):
         "menu": with_keys([choice for choice, _, _, _ in parts]),
     }
 
-    tops = [(caller.prompt_ms(items[choice["name"]]), sum(dict(rows).values())) for choice, _, rows, _ in parts]
+    tops = [(model.prompt_ms(items[choice["name"]]), sum(dict(rows).values())) for choice, _, rows, _ in parts]
     return bank, rows, menu_ms(tops) + sum(below_ms for _, _, _, below_ms in parts)
 
 
@@ -191,13 +191,13 @@ def stages(bank, rows):
 
     Each department is solved for every set of its destinations that could keep their routes. None of
     its menus can run out of free keys before it's full."""
-    items, calls = caller.entries(bank), dict(rows)
+    items, calls = model.entries(bank), dict(rows)
     tops, options = [], [(0, 0)]
     for choice in bank["menu"]:
         top = choice["name"]
         own_items = {name: entry for name, entry in items.items() if name.split(".")[0] == top}
         own_rows = [(name, count) for name, count in rows if name in own_items]
-        routes = [(*stop.under, name) for stop in caller.dial(items, [choice]) if (name := stop.choice["name"]) in calls]
+        routes = [(*stop.under, name) for stop in model.walk(items, [choice]) if (name := stop.choice["name"]) in calls]
         own_calls = sum(count for _, count in own_rows)
         own = worthwhile(
             (own_calls - sum(calls[route[-1]] for route in kept), least_total_ms(own_items, own_rows, top, kept))
@@ -205,5 +205,5 @@ def stages(bank, rows):
             for kept in itertools.combinations(routes, size)
         )
         options = worthwhile((a + b, a_ms + b_ms) for a, a_ms in options for b, b_ms in own)
-        tops.append((caller.prompt_ms(items[top]), own_calls))
+        tops.append((model.prompt_ms(items[top]), own_calls))
     return [(relearned, menu_ms(tops) + below_ms) for relearned, below_ms in options]

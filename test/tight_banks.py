@@ -5,7 +5,8 @@ Each bank is built around a hidden menu that keeps its rules and is quicker than
 import itertools
 import random
 
-import caller
+import model
+from checks import check_that_a_menu_is_found
 from solved_banks import AGENT, FREE_KEYS, approve, random_calls, with_keys
 
 # The sizes and seeds of banks for which the first search finds no menu.
@@ -59,29 +60,29 @@ def tight_bank(rng, size):
         "menu": current,
     }
 
-    items = caller.entries(bank)
+    items = model.entries(bank)
     approve(items, hidden)
-    for choice, _, _, _ in caller.dial(items, hidden):
+    for choice, _, _, _ in model.walk(items, hidden):
         if "menu" in choice:
             items[choice["name"]]["max_keys"] = len(choice["menu"]) + 1
 
-    assert not caller.breaches(bank, hidden)
-    assert caller.total_ms(bank, rows, hidden) <= caller.total_ms(bank, rows, current)
+    assert not model.breaches(bank, hidden)
+    assert model.total_ms(bank, rows, hidden) <= model.total_ms(bank, rows, current)
     return bank, rows, hidden
 
 
-def check_that_a_menu_is_found():
+def check_that_the_search_makes_room():
     # The search for speed alone finds no menu for any of these.
     for size, seeds in {20: [8, 9], 30: [5, 10], 45: [4, 5], 60: [1, 2], 80: [1, 2], 100: [0, 1]}.items():
         for seed in seeds:
             bank, rows, _ = tight_bank(random.Random(seed), size)
-            assert caller.new_menu(bank, rows), f"{size} destinations, seed {seed}: exit code 1 wasn't deserved"
+            check_that_a_menu_is_found(f"{size} destinations, seed {seed}", bank, rows)
 
 
 def check_that_one_unlucky_search_is_not_the_last():
     for size, seed in UNLUCKY:
         bank, rows, _ = tight_bank(random.Random(seed), size)
-        assert caller.new_menu(bank, rows), f"{size} destinations, seed {seed}: exit code 1 wasn't deserved"
+        check_that_a_menu_is_found(f"{size} destinations, seed {seed}", bank, rows)
 
 
 def check_that_it_is_as_quick_as_the_hidden_one():
@@ -89,16 +90,15 @@ def check_that_it_is_as_quick_as_the_hidden_one():
         bank, rows, hidden = tight_bank(random.Random(seed), size)
 
         # The hidden menu is hard to beat if its shortest waits have the most calls.
-        wait_ms = caller.waits(bank, hidden)
+        wait_ms = model.waits(bank, hidden)
         rows = list(zip(sorted(wait_ms, key=wait_ms.get), [count for _, count in rows]))
 
-        menu = caller.new_menu(bank, rows)
-        assert menu, f"{size} destinations, seed {seed}: exit code 1 wasn't deserved"
-        excess = caller.total_ms(bank, rows, menu) / caller.total_ms(bank, rows, hidden) - 1
+        menu = check_that_a_menu_is_found(f"{size} destinations, seed {seed}", bank, rows)
+        excess = model.total_ms(bank, rows, menu) / model.total_ms(bank, rows, hidden) - 1
         assert excess <= 0, f"{size} destinations, seed {seed}: {excess:.1%} slower than the hidden menu"
 
 
 if __name__ == "__main__":
-    check_that_a_menu_is_found()
+    check_that_the_search_makes_room()
     check_that_one_unlucky_search_is_not_the_last()
     check_that_it_is_as_quick_as_the_hidden_one()

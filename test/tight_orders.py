@@ -5,7 +5,7 @@ The search takes another way through each order, so this tries its luck on the b
 import itertools
 import random
 
-import caller
+from checks import check_that_a_menu_is_found
 from tight_banks import UNLUCKY, tight_bank
 
 for (size, seed), order in itertools.product(UNLUCKY, range(20, 30)):
@@ -13,4 +13,4 @@ for (size, seed), order in itertools.product(UNLUCKY, range(20, 30)):
     rng = random.Random(order)
     rng.shuffle(bank["headings"])
     rng.shuffle(bank["destinations"])
-    assert caller.new_menu(bank, rows), f"seed {seed}, order {order}: exit code 1 wasn't deserved"
+    check_that_a_menu_is_found(f"seed {seed}, order {order}", bank, rows)

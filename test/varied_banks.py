@@ -3,7 +3,8 @@
 import random
 from collections import Counter
 
-import caller
+import model
+from checks import run_and_check
 
 HEADINGS = ["Cards", "Loans, mortgages", "Help: other", "Épargne", "Main menu"]
 DESTINATIONS = ['A "gold" card', "PIN", "pin", "Fees, rates", "余额", "a -> b", "Menu of fees", "1"]
@@ -38,8 +39,8 @@ def random_menu(rng, destinations, unused_headings, keys, may_reserve):
 
 
 def random_bank(rng):
-    reserved_keys = rng.sample(caller.KEYPAD, rng.choice([0, 1, 1, 3]))
-    free_keys = [key for key in caller.KEYPAD if key not in reserved_keys]
+    reserved_keys = rng.sample(model.KEYPAD, rng.choice([0, 1, 1, 3]))
+    free_keys = [key for key in model.KEYPAD if key not in reserved_keys]
     headings = rng.sample(HEADINGS, rng.randint(0, len(HEADINGS)))
     destinations = rng.sample(DESTINATIONS, rng.randint(1, len(free_keys) + (6 if headings else 0)))
     bank = {
@@ -55,8 +56,8 @@ def random_bank(rng):
             heading["max_keys"] = rng.randint(2, 12)
 
     # Most choices are approved where they are today, or few banks could keep their rules.
-    items = caller.entries(bank)
-    for choice, under, _, _ in caller.dial(items, bank["menu"]):
+    items = model.entries(bank)
+    for choice, under, _, _ in model.walk(items, bank["menu"]):
         entry = items[choice["name"]]
         if under and rng.random() < 0.9:
             entry["approved_under"] = sorted({*entry.get("approved_under", []), *under})
@@ -70,25 +71,25 @@ def features(bank, menu):
     if menu is None:
         yield "no menu"
         return
-    if caller.breaches(bank, bank["menu"]):
+    if model.breaches(bank, bank["menu"]):
         yield "a repair"
-    if caller.without_marks(menu) == caller.without_marks(bank["menu"]):
+    if model.is_unchanged(bank, menu):
         yield "no change"
-    left = caller.one_choice_headings(bank, menu)
+    left = model.one_choice_headings(bank, menu)
     if left:
         yield "a menu with one choice that stays"
-    if len(left) < len(caller.one_choice_headings(bank, bank["menu"])):
+    if len(left) < len(model.one_choice_headings(bank, bank["menu"])):
         yield "a menu with one choice that goes"
 
-    new_routes = caller.routes(bank, menu)
-    for name, route in caller.routes(bank, bank["menu"]).items():
+    new_routes = model.routes(bank, menu)
+    for name, route in model.routes(bank, bank["menu"]).items():
         if route != new_routes[name]:
             known = {"nothing": "nothing", f"-> {name}": "their own", "-> Menu " + "-".join(route): "a menu"}
-            yield "old keys that reach " + known.get(caller.reached_by(menu, route), "another destination")
+            yield "old keys that reach " + known.get(model.reached_by(menu, route), "another destination")
 
-    items = caller.entries(bank)
-    reserved = {stop.choice["name"] for stop in caller.dial(items, bank["menu"]) if "reserved" in stop.choice}
-    for choice, under, pressed, _ in caller.dial(items, menu):
+    items = model.entries(bank)
+    reserved = {stop.choice["name"] for stop in model.walk(items, bank["menu"]) if "reserved" in stop.choice}
+    for choice, under, pressed, _ in model.walk(items, menu):
         entry = items[choice["name"]]
         keys = len(choice.get("menu", [])) + len(bank["reserved_keys"])
         yield from (feature for feature, is_present in {
@@ -108,7 +109,8 @@ if __name__ == "__main__":
     for seed in range(200):
         bank, rows = random_bank(random.Random(seed))
         try:
-            seen.update(set(features(bank, caller.new_menu(bank, rows))))
+            saved = run_and_check(bank, rows)
+            seen.update(set(features(bank, saved and saved["menu"])))
         except Exception as error:
             error.add_note(f"seed {seed}")
             raise

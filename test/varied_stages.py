@@ -3,7 +3,8 @@
 import random
 from collections import Counter
 
-import caller
+import model
+from checks import run_and_check
 from varied_banks import random_bank
 
 
@@ -12,15 +13,15 @@ def features(bank, menu):
     if menu is None:
         yield "no menu"
         return
-    if caller.breaches(bank, bank["menu"]):
+    if model.breaches(bank, bank["menu"]):
         yield "a repair"
-    if caller.one_choice_headings(bank, menu):
+    if model.one_choice_headings(bank, menu):
         yield "a menu with one choice that stays"
 
-    today = caller.menus_by_heading(bank, bank["menu"])
-    for heading, choices in caller.menus_by_heading(bank, menu).items():
+    today = model.menus_by_heading(bank, bank["menu"])
+    for heading, choices in model.menus_by_heading(bank, menu).items():
         known, keys = {choice["key"] for choice in today.get(heading, [])}, {choice["key"] for choice in choices}
-        free = caller.free_keys(bank, caller.known_keys(bank, heading))
+        free = model.free_keys(bank, model.known_keys(bank, heading))
         yield from (feature for feature, is_present in {
             "a heading that wasn't in use": not known,
             "a newcomer beside a retired key": keys - known and known - keys,
@@ -34,7 +35,8 @@ for seed in range(150):
     rng = random.Random(seed)
     bank, rows = random_bank(rng)
     try:
-        seen.update(set(features(bank, caller.new_menu(bank, rows, rng.choice([0, 5, 30, 60, 100])))))
+        saved = run_and_check(bank, rows, rng.choice([0, 5, 30, 60, 100]))
+        seen.update(set(features(bank, saved and saved["menu"])))
     except Exception as error:
         error.add_note(f"seed {seed}")
         raise
