@@ -9,7 +9,7 @@ from collections import Counter, defaultdict, namedtuple
 
 import model
 from checks import check_that_a_menu_is_found
-from solved_banks import AGENT, menu_ms, with_keys
+from solved_banks import AGENT, approved_routes, department_items, menu_ms, with_keys
 
 # One way to arrange a department, with the time that's spent below its heading.
 Script = namedtuple("Script", "time_ms one_choice_menus choice")
@@ -18,15 +18,7 @@ Department = namedtuple("Department", "top items calls scripts")
 
 def all_scripts(top, items, calls):
     """Returns every script that keeps the rules, with the quickest first."""
-    subheadings = [name for name in items if name not in calls and name != top]
     lengths = {name: model.prompt_ms(entry) for name, entry in items.items()}
-
-    def is_approved(route):
-        return all(set(route[:at]) <= set(items[name]["approved_under"]) for at, name in enumerate(route))
-
-    def routes_to(name):
-        middles = (middle for levels in range(3) for middle in itertools.permutations(subheadings, levels))
-        return [route for middle in middles if is_approved(route := (top, *middle, name))]
 
     def choice(menus, name):
         callers = menus.get(name, {})
@@ -34,7 +26,7 @@ def all_scripts(top, items, calls):
         return {"name": name} | ({"menu": with_keys([choice(menus, each) for each in order])} if order else {})
 
     scripts = []
-    for routes in itertools.product(*map(routes_to, calls)):
+    for routes in itertools.product(*approved_routes(items, top, calls).values()):
         menus = defaultdict(Counter)
         for route in routes:
             for heading, name in itertools.pairwise(route):
@@ -48,25 +40,22 @@ def all_scripts(top, items, calls):
     return sorted(scripts, key=lambda script: script[:2])
 
 
-def department(rng, top):
+def solved_department(rng, top):
     """Its headings are short and its destinations long, so hiding one under a heading often saves time."""
     subheadings = [f"{top}.h{number}" for number in range(rng.randint(1, 3))]
     busyness = rng.choice([1, 1, 30, 1000])
     calls = {f"{top}.d{number}": busyness * rng.randint(1, 9) for number in range(rng.randint(2, 5))}
-    items = {}
-    for name in [top, *subheadings, *calls]:
-        approved = [top] + [heading for heading in subheadings if heading != name and rng.random() < 0.6]
-        items[name] = {"name": name, "seconds": rng.randint(20, 90) / 10, "approved_under": approved * (name != top)}
-        if name not in calls:
-            items[name] |= {"seconds": rng.randint(8, 30) / 10, "max_keys": rng.randint(4, 6)}
+    items = department_items(
+        rng, top, subheadings, calls, approval_chance=0.6, tenths=(20, 90), max_keys=(4, 6), heading_tenths=(8, 30)
+    )
 
     scripts = all_scripts(top, items, calls)
-    return Department(top, items, calls, scripts) if scripts else department(rng, top)
+    return Department(top, items, calls, scripts) if scripts else solved_department(rng, top)
 
 
 def joined_bank(rng):
     """Returns a bank, its calls, and the fewest menus with one choice in any script that's no slower."""
-    parts = [department(rng, f"t{number}") for number in range(rng.randint(2, 8))]
+    parts = [solved_department(rng, f"t{number}") for number in range(rng.randint(2, 8))]
     parts.sort(key=lambda part: -sum(part.calls.values()) / model.prompt_ms(part.items[part.top]))
 
     # All the time that there is to spare comes from the quiet departments.

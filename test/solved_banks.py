@@ -92,22 +92,39 @@ def menu_ms(choices):
     return total_ms
 
 
+def department_items(rng, top, subheadings, destinations, approval_chance, tenths, max_keys, heading_tenths=None):
+    """Makes up the entries of a department, in which everything is approved under the heading `top`.
+
+    The last three arguments are ranges. A prompt lasts `tenths` of a second, unless headings have their own."""
+    items = {}
+    for name in [top, *subheadings, *destinations]:
+        approved = [top] + [heading for heading in subheadings if heading != name and rng.random() < approval_chance]
+        items[name] = {"name": name, "seconds": rng.randint(*tenths) / 10, "approved_under": approved * (name != top)}
+        if name not in destinations:
+            if heading_tenths:
+                items[name]["seconds"] = rng.randint(*heading_tenths) / 10
+            items[name]["max_keys"] = rng.randint(*max_keys)
+    return items
+
+
+def approved_routes(items, top, destinations):
+    """Lists each destination's ways from a department's heading, as names, with at most three levels below it."""
+    subheadings = [name for name in items if name not in destinations and name != top]
+    middles = [middle for levels in range(3) for middle in itertools.permutations(subheadings, levels)]
+
+    def is_approved(route):
+        return all(set(route[:at]) <= set(items[name]["approved_under"]) for at, name in enumerate(route))
+
+    return {name: [route for middle in middles if is_approved(route := (top, *middle, name))] for name in destinations}
+
+
 def least_total_ms(items, rows, top, kept=()):
     """Tries every place for each item under the heading `top`, with at most three levels below it.
 
     `kept` has the routes of any destinations that have to stay where they are."""
     calls, lengths = dict(rows), {name: model.prompt_ms(entry) for name, entry in items.items()}
-    subheadings = [name for name in items if name not in calls and name != top]
     destinations = sorted(calls, key=lambda name: -calls[name])
-
-    def is_approved(route):
-        return all(set(route[:at]) <= set(items[name]["approved_under"]) for at, name in enumerate(route))
-
-    def routes_to(name):
-        middles = (middle for levels in range(3) for middle in itertools.permutations(subheadings, levels))
-        return [route for middle in middles if is_approved(route := (top, *middle, name))]
-
-    routes = {name: routes_to(name) for name in destinations} | {route[-1]: [route] for route in kept}
+    routes = approved_routes(items, top, destinations) | {route[-1]: [route] for route in kept}
 
     def place(left, menus, best_ms):
         offered = [name for callers in menus.values() for name in callers]
@@ -139,13 +156,7 @@ def department(rng, top, size):
     """Returns a heading's choice, its items, their calls and the least time that's spent below it."""
     subheadings = [f"{top}.h{number}" for number in range(3)]
     names = [f"{top}.d{number}" for number in range(size)]
-    items = {}
-    for name in [top] + subheadings + names:
-        approved = [top] + [heading for heading in subheadings if heading != name and rng.random() < 0.5]
-        items[name] = {"name": name, "seconds": rng.randint(5, 60) / 10, "approved_under": approved * (name != top)}
-        if name not in names:
-            items[name]["max_keys"] = rng.randint(4, 7)
-
+    items = department_items(rng, top, subheadings, names, approval_chance=0.5, tenths=(5, 60), max_keys=(4, 7))
     choice = {"name": top, "reserved": True, "menu": with_keys([
         {"name": heading, "menu": with_keys([{"name": name} for name in names[at::3]])}
         for at, heading in enumerate(subheadings)
