@@ -1,10 +1,13 @@
 #!/usr/bin/env python3
-"""Dials through the reports for 200 small banks, which between them use all that the files can say."""
+"""Checks the runs on 200 small banks, which between them use all that the files can say."""
 import random
 from collections import Counter
 
 import model
 from checks import run_and_check
+
+# A feature that fewer banks than this have isn't well enough tried.
+MIN_BANKS = 3
 
 HEADINGS = ["Cards", "Loans, mortgages", "Help: other", "Épargne", "Main menu"]
 DESTINATIONS = ['A "gold" card', "PIN", "pin", "Fees, rates", "余额", "a -> b", "Menu of fees", "1"]
@@ -66,53 +69,66 @@ def random_bank(rng):
     return bank, [(destinations[0], 1)] + rows[: rng.randint(0, len(rows))]
 
 
-def features(bank, menu):
-    """Yields what a new menu has put to the test."""
-    if menu is None:
-        yield "no menu"
-        return
-    if model.breaches(bank, bank["menu"]):
-        yield "a repair"
-    if model.is_unchanged(bank, menu):
-        yield "no change"
-    left = model.one_choice_headings(bank, menu)
-    if left:
-        yield "a menu with one choice that stays"
-    if len(left) < len(model.one_choice_headings(bank, bank["menu"])):
-        yield "a menu with one choice that goes"
+def check_random_banks(count, features, shares=None):
+    """Checks a run on each of `count` banks, with one of any `shares` for --relearn, and that every feature was tried.
 
-    new_routes = model.routes(bank, menu)
-    for name, route in model.routes(bank, bank["menu"]).items():
-        if route != new_routes[name]:
-            known = {"nothing": "nothing", f"-> {name}": "their own", "-> Menu " + "-".join(route): "a menu"}
-            yield "old keys that reach " + known.get(model.reached_by(menu, route), "another destination")
-
-    items = model.entries(bank)
-    reserved = {stop.choice["name"] for stop in model.walk(items, bank["menu"]) if "reserved" in stop.choice}
-    for choice, under, pressed, _ in model.walk(items, menu):
-        entry = items[choice["name"]]
-        keys = len(choice.get("menu", [])) + len(bank["reserved_keys"])
-        yield from (feature for feature, is_present in {
-            "a full menu under a lower limit": "menu" in choice and keys == entry.get("max_keys") < bank["max_keys"],
-            "a menu over the general limit": keys > bank["max_keys"],
-            "a heading's own prompt": "menu" in choice and "prompt" in entry,
-            "a destination's own prompt": "menu" not in choice and "prompt" in entry,
-            "a heading on * or #": "menu" in choice and choice["key"] in "*#",
-            "a * or # given out": choice["key"] in "*#" and choice["name"] not in reserved,
-            "a reserved choice in a submenu": under and choice["name"] in reserved,
-            "a third level": len(pressed) == 3,
-        }.items() if is_present)
-
-
-if __name__ == "__main__":
-    seen = Counter()
-    for seed in range(200):
-        bank, rows = random_bank(random.Random(seed))
+    `features` says of each one, by name, whether a bank's new menu has put it to the test."""
+    banks_with = Counter()
+    for seed in range(count):
+        rng = random.Random(seed)
+        bank, rows = random_bank(rng)
         try:
-            saved = run_and_check(bank, rows)
-            seen.update(set(features(bank, saved and saved["menu"])))
+            saved = run_and_check(bank, rows, shares and rng.choice(shares))
         except Exception as error:
             error.add_note(f"seed {seed}")
             raise
 
-    assert len(seen) == 17 and min(seen.values()) >= 3, seen
+        tried = {"no menu": not saved, "a menu": saved} | (features(bank, saved["menu"]) if saved else {})
+        banks_with.update({feature: int(bool(is_tried)) for feature, is_tried in tried.items()})
+
+    untried = {feature: banks for feature, banks in banks_with.items() if banks < MIN_BANKS}
+    assert not untried, f"too few banks had these features: {untried}"
+
+
+def old_keys_reach(bank, menu):
+    """Yields what the old keys reach, for each destination whose route has changed."""
+    new_routes = model.routes(bank, menu)
+    for name, route in model.routes(bank, bank["menu"]).items():
+        if route != new_routes[name]:
+            known = {"nothing": "nothing", f"-> {name}": "their own", "-> Menu " + "-".join(route): "a menu"}
+            yield known.get(model.reached_by(menu, route), "another destination")
+
+
+def features(bank, menu):
+    items, left = model.entries(bank), model.one_choice_headings(bank, menu)
+    reserved = {stop.choice["name"] for stop in model.walk(items, bank["menu"]) if "reserved" in stop.choice}
+    stops = {stop.choice["name"]: stop for stop in model.walk(items, menu)}
+    headings = {name for name, stop in stops.items() if "menu" in stop.choice}
+    with_prompts = {name for name in stops if "prompt" in items[name]}
+    on_symbols = {name for name, stop in stops.items() if stop.choice["key"] in "*#"}
+    keys = {name: len(stops[name].choice["menu"]) + len(bank["reserved_keys"]) for name in headings}
+    reached = set(old_keys_reach(bank, menu))
+    return {
+        "a repair": model.breaches(bank, bank["menu"]),
+        "no change": model.is_unchanged(bank, menu),
+        "a menu with one choice that stays": left,
+        "a menu with one choice that goes": len(left) < len(model.one_choice_headings(bank, bank["menu"])),
+        "old keys that reach nothing": "nothing" in reached,
+        "old keys that reach their own": "their own" in reached,
+        "old keys that reach a menu": "a menu" in reached,
+        "old keys that reach another destination": "another destination" in reached,
+        "a full menu under a lower limit": any(
+            keys[name] == items[name].get("max_keys") < bank["max_keys"] for name in headings
+        ),
+        "a menu over the general limit": any(keys[name] > bank["max_keys"] for name in headings),
+        "a heading's own prompt": with_prompts & headings,
+        "a destination's own prompt": with_prompts - headings,
+        "a heading on * or #": on_symbols & headings,
+        "a * or # given out": on_symbols - reserved,
+        "a reserved choice in a submenu": any(stops[name].under for name in reserved),
+        "a third level": any(len(stop.pressed) == 3 for stop in stops.values()),
+    }
+
+
+if __name__ == "__main__":
+    check_random_banks(200, features)
