@@ -87,64 +87,54 @@ test "once they're avoided, a menu with one choice is worse than any time within
 
 type SmallId = Size where it <= 6
 
+// Every menu has room for all the choices, so no move can cause a breach.
+fn roomy_policy() -> Policy { Policy { ..bank_policy(), max_depth: 3, max_keys: 12 } }
+
+// Makes each of these moves that's allowed, and checks that undo would take them all back.
+fn Layout.after(self, moves: [(SmallId, SmallId)]) -> Layout {
+  var moved = copy self
+  for (id, menu) in moves {
+    if id != main_menu and moved.is_open(menu) and moved.fits(id, menu) { moved.move(id, menu) }
+  }
+
+  moved.close_emptied()
+
+  var undone = copy moved
+  undone.undo()
+  expect undone.score == @score and undone.outline() == @outline()
+  moved
+}
+
 test "after any moves, the score is the outline's time, and undo restores it" (
   moves: List<(SmallId, SmallId)>,
 ) {
-  policy = Policy { ..bank_policy(), max_depth: 3, max_keys: 12 }
-  var layout = bank_layout(policy)
-  start = copy layout
-  for (id, menu) in moves {
-    if id == main_menu or not layout.is_open(menu) or not layout.fits(id, menu) { continue }
-    layout.move(id, menu)
-  }
-
-  layout.close_emptied()
+  policy = roomy_policy()
+  layout = bank_layout(policy).after(moves)
   expect find_breach(policy, layout.outline()) is none
   expect layout.score.time_ms == total_ms(policy.catalog, layout.outline())
-
-  layout.undo()
-  expect layout.score == start.score and layout.outline() == start.outline()
 }
 
 test "after any moves, the score is overspent just if too many routes have changed" (
   moves: List<(SmallId, SmallId)>,
   percent: Percent,
 ) {
-  policy = Policy { ..bank_policy(), max_depth: 3, max_keys: 12 }
-  var layout = try Layout.of_current(policy, bank_menu(), percent)
-  start = layout.score
-  for (id, menu) in moves {
-    if id == main_menu or not layout.is_open(menu) or not layout.fits(id, menu) { continue }
-    layout.move(id, menu)
-  }
-
-  layout.close_emptied()
+  policy = roomy_policy()
+  layout = (try Layout.of_current(policy, bank_menu(), percent)).after(moves)
   expect (layout.score.overspent == 0)
     == is_easy_to_follow(policy, bank_menu(), layout.outline(), percent)
-
-  layout.undo()
-  expect layout.score == start
 }
 
 test "after any moves, the score counts the headings with one choice, and the time over the limit" (
   moves: List<(SmallId, SmallId)>,
 ) {
-  policy = Policy { ..bank_policy(), max_depth: 3, max_keys: 12 }
-  var layout = bank_layout(policy)
-  limit_ms = layout.score.time_ms
-  layout.aim_for(:fewest_one_choice_menus(limit_ms))
-  start = layout.score
-  for (id, menu) in moves {
-    if id == main_menu or not layout.is_open(menu) or not layout.fits(id, menu) { continue }
-    layout.move(id, menu)
-  }
+  policy = roomy_policy()
+  var start = bank_layout(policy)
+  limit_ms = start.score.time_ms
+  start.aim_for(:fewest_one_choice_menus(limit_ms))
 
-  layout.close_emptied()
+  layout = start.after(moves)
   offered = layout.outline()
   expect layout.score.overtime_ms == max(total_ms(policy.catalog, offered) - limit_ms, 0)
   expect layout.score.one_choice_menus
     == ["cards", "more"].count(name => offered.count(choice => choice.under.last() == name) == 1)
-
-  layout.undo()
-  expect layout.score == start
 }
