@@ -1,6 +1,6 @@
 import ./input { Input }
 import ./menu { Catalog, Item, total_ms }
-import ./model { all_costs, random_bank, staged_bank }
+import ./model { all_costs, later_bank, random_bank, staged_bank }
 import ./policy { Policy, find_breach }
 import ./samples { destination, heading, outline }
 
@@ -73,7 +73,9 @@ test "a destination leaves its menu if others can make way, and otherwise nothin
   expect layout.mark() == 0
 }
 
-test "a repaired layout has a key for every choice, though some keys are retired" (seed: u64) {
-  layout = repaired(staged_bank(seed), 200) else return
+test "a repaired layout has a key for every choice, whether or not some keys are retired" (
+  seed: u64,
+) {
+  layout = repaired(each(staged_bank(seed), later_bank(seed)), 200) else return
   expect layout.nodes.all(node => node.excess() == 0)
 }
