@@ -2,15 +2,14 @@
 // here, and the claims say that no Plan can skip that check.
 import ./input { Input }
 import ./menu {
-  Catalog, Choice, MenuKey, exact_one_choice_menus, exact_total, exact_wait, one_choice_menus,
-  total_ms, wait_ms,
+  Catalog, Choice, MenuKey, exact_one_choice_menus, exact_total, one_choice_menus, total_ms,
 }
 import ./policy { Breach, Policy, find_breach, keeps_rules }
 import ./relearn {
   Percent, is_easy_to_follow, is_within_share, keys_keep_meanings, known_keys_lead_nowhere_else,
   offers_none_of, retired_after, retires_old_keys,
 }
-import ./route { Arrival, Route, dial, exact_arrival, exact_route, route_to }
+import ./route { exact_arrival }
 
 pub type Plan {
   pub readonly policy: Policy,
@@ -136,81 +135,4 @@ pub fn Plan.next_retired_keys(self) -> List<MenuKey> {
   }
 
   if @relearn is none { [] } else { retired_after(@policy.retired_keys, @current, @menu) }
-}
-
-// A destination that takes longer to reach than it does today.
-pub data Delay { name: Text, current_ms: Int, new_ms: Int }
-
-spec fn exact_wait_for(catalog: Catalog, menu: [Choice], name: Text) -> Int {
-  at = menu.find_where(choice => choice.name == name) else return 0
-  exact_wait(catalog, menu, at)
-}
-
-fn wait_ms_for(catalog: Catalog, menu: [Choice], name: Text) -> Int {
-  claim result == exact_wait_for(catalog, menu, name)
-
-  at = menu.find_where(choice => choice.name == name) else panic("a menu has every destination")
-  wait_ms(catalog, menu, at)
-}
-
-pub fn Plan.delays(self) -> List<Delay> {
-  // Nobody's wait grows unreported, even at a destination that has no calls.
-  claim every name, item in @policy.catalog.items {
-    if item.kind is :destination(_)
-        and exact_wait_for(@policy.catalog, @menu, name)
-          > exact_wait_for(@policy.catalog, @current, name) {
-      result.any(delay => delay.name == name)
-    }
-  }
-
-  claim every delay in result {
-    delay.current_ms == exact_wait_for(@policy.catalog, @current, delay.name)
-      and delay.new_ms == exact_wait_for(@policy.catalog, @menu, delay.name)
-      and delay.new_ms > delay.current_ms
-  }
-
-  // Only destinations are listed.
-  claim every delay in result {
-    @policy.catalog.items.get(delay.name)?.kind is some(:destination(_))
-  }
-
-  var delays = List<Delay>()
-  for name, item in @policy.catalog.items {
-    if item.kind is :heading(_) { continue }
-    current_ms = wait_ms_for(@policy.catalog, @current, name)
-    new_ms = wait_ms_for(@policy.catalog, @menu, name)
-    if new_ms > current_ms { delays.push(Delay { name, current_ms, new_ms }) }
-  }
-
-  delays
-}
-
-// A destination whose route isn't what it is today.
-pub data KeyChange { name: Text, current: Route, new: Route, old_keys_reach: Arrival }
-
-pub fn Plan.key_changes(self) -> List<KeyChange> {
-  // Every destination whose route changed is listed once, in the catalog's order, and nothing else.
-  claim result.map(change => change.name) == @policy.catalog.items.keys().filter(name => {
-    @policy.catalog.items.get(name)?.kind is some(:destination(_))
-      and exact_route(@menu, name) != exact_route(@current, name)
-  })
-
-  claim every change in result {
-    change.current == exact_route(@current, change.name)
-      and change.new == exact_route(@menu, change.name)
-      and change.old_keys_reach == exact_arrival(@policy.catalog, @menu, change.current, [])
-  }
-
-  var changes = List<KeyChange>()
-  for name, item in @policy.catalog.items {
-    if item.kind is :heading(_) { continue }
-    current = route_to(@current, name)
-    new = route_to(@menu, name)
-    if new != current {
-      old_keys_reach = dial(@policy.catalog, @menu, current)
-      changes.push(KeyChange { name, current, new, old_keys_reach })
-    }
-  }
-
-  changes
 }

@@ -1,5 +1,6 @@
 import sim
 import tasks
+import ./changes { find_delays }
 import ./samples { bank_menu, bank_policy, outline }
 
 fn bank() -> Input { Input { policy: bank_policy(), current: bank_menu() } }
@@ -15,54 +16,12 @@ fn renumbered() -> List<Choice> {
   outline(["1 loans", "2 cards", "1 cards/pin", "2 cards/lost", "4 balance"])
 }
 
-test "a quicker menu is taken, and its slower destinations are listed" {
-  plan = Plan.choose(bank(), quicker())
-  expect plan.menu == quicker()
-  expect plan.delays() == [
-    Delay { name: "loans", current_ms: 4000, new_ms: 7000 },
-    Delay { name: "pin", current_ms: 9000, new_ms: 11_000 },
-  ]
-}
-
-test "each destination whose route changed is listed, with where its old keys lead" {
-  expect Plan.choose(bank(), none).key_changes().is_empty()
-  expect Plan.choose(
-    bank(),
-    outline(["1 balance", "2 lost", "4 more", "1 more/loans", "2 more/pin"]),
-  )
-      .key_changes()
-      .map(change => (change.name, change.old_keys_reach))
-    == [
-      ("loans", :destination("balance")),
-      ("pin", :destination("lost")),
-      ("lost", :destination("lost")),
-      ("balance", :nothing),
-    ]
-}
-
-test "a route is only its keys, so a destination that has them under another heading isn't listed" {
-  plan =
-    Plan.choose(bank(), outline(["3 balance", "1 lost", "2 more", "1 more/pin", "2 more/loans"]))
-  expect plan.key_changes() == [
-    KeyChange {
-      name: "loans",
-      current: ["1"],
-      new: ["2", "2"],
-      old_keys_reach: :destination("lost"),
-    },
-    KeyChange {
-      name: "lost",
-      current: ["2", "2"],
-      new: ["1"],
-      old_keys_reach: :destination("loans"),
-    },
-  ]
-}
+test "a quicker menu is taken" { expect Plan.choose(bank(), quicker()).menu == quicker() }
 
 test "the current menu stays unless the proposal saves time" {
   roomy = Input { ..bank(), policy: Policy { ..bank_policy(), max_keys: 5 } }
   plan = Plan.choose(roomy, each(some(slower()), some(renumbered()), none))
-  expect plan.menu == bank_menu() and plan.delays().is_empty()
+  expect plan.menu == bank_menu() and find_delays(plan).is_empty()
 }
 
 test "a menu that breaks a rule is replaced by one that's as quick, but never by a slower one" {

@@ -1,6 +1,7 @@
 // Writes the menu script, the two average waits, the destinations that take longer to reach and
 // those whose keys change.
 import unicode
+import ./changes { find_delays, find_key_changes }
 import ./menu { exact_total }
 import ./plan { Plan }
 import ./route { Route }
@@ -62,7 +63,7 @@ fn average_ms(total_ms: Int, calls: Int) -> Int {
 }
 
 fn delays(plan: Plan) -> Text {
-  slower = plan.delays()
+  slower = find_delays(plan)
   if slower.is_empty() { return "No destination takes longer to reach.\n" }
 
   var rows: List<List<Text>> = [["Destination", "Calls", "Current", "New"]]
@@ -75,7 +76,7 @@ fn delays(plan: Plan) -> Text {
 }
 
 fn key_changes(plan: Plan) -> Text {
-  changes = plan.key_changes()
+  changes = find_key_changes(plan)
   if changes.is_empty() { return "No destination's keys change.\n" }
 
   var rows: List<List<Text>> = [["Destination", "Calls", "Current", "New", "Old keys reach"]]
