@@ -10,7 +10,7 @@ import ./input { BadInput, Input }
 import ./menu { Catalog, Choice }
 import ./menu_reader { has_menu_and_rules_of, read_menu }
 import ./old_module
-import ./plan { Plan, is_better }
+import ./plan { Plan, is_better, is_no_slower }
 import ./policy { keeps_rules }
 import ./relearn { Percent }
 import ./report { Totals }
@@ -116,10 +116,9 @@ fn run(options: Options) {
         any report.write(reported, _) returned _ {
           identical(searched, read)
             and if proposal is some(found)
-                and menu.exact_total(read.policy.catalog, found)
-                  <= menu.exact_total(read.policy.catalog, read.current) {
-                    not is_better(read.policy.catalog, found, reported.menu)
-                  }
+                and is_no_slower(read.policy.catalog, found, read.current) {
+                  not is_better(read.policy.catalog, found, reported.menu)
+                }
         }
       }
     }
@@ -133,8 +132,7 @@ fn run(options: Options) {
         identical(searched, read)
           and not keeps_rules(read.policy, read.current)
           and if proposal is some(found) {
-            menu.exact_total(read.policy.catalog, found)
-              > menu.exact_total(read.policy.catalog, read.current)
+            not is_no_slower(read.policy.catalog, found, read.current)
           }
       }
     }

@@ -18,7 +18,7 @@ pub type Plan {
   pub readonly menu: List<Choice>,
 }
   claim keeps_rules(@policy, @menu)
-  claim exact_total(@policy.catalog, @menu) <= exact_total(@policy.catalog, @current)
+  claim is_no_slower(@policy.catalog, @menu, @current)
   claim if keeps_rules(@policy, @current) {
     exact_one_choice_menus(@menu) <= exact_one_choice_menus(@current)
   }
@@ -42,6 +42,11 @@ pub proof fn regulars_can_follow(plan: Plan, percent: Percent, keys: [Text]) {
   if plan.menu != plan.current and before is :destination(_) {
     known_keys_lead_nowhere_else(plan.policy.catalog, plan.current, plan.menu, keys, [])
   }
+}
+
+// Together, the supplied calls listen for no longer with `menu` than with the current one.
+pub spec fn is_no_slower(catalog: Catalog, menu: [Choice], current: [Choice]) -> Bool {
+  exact_total(catalog, menu) <= exact_total(catalog, current)
 }
 
 // Callers are better off with `menu`: it has fewer headings with one choice, or else as few and is
@@ -77,16 +82,13 @@ pub fn Plan.choose(input: Input, proposal: List<Choice>?) -> Plan {
   }
 
   // A menu that breaks one is only refused if nothing as quick was proposed.
-  claim if proposal is some(menu)
-      and exact_total(input.policy.catalog, menu)
-        <= exact_total(input.policy.catalog, input.current) {
+  claim if proposal is some(menu) and is_no_slower(input.policy.catalog, menu, input.current) {
     succeeds
   }
 
   // A gain is never passed over, unless it would make the calls listen for longer.
   claim if proposal is some(menu)
-      and exact_total(input.policy.catalog, menu)
-        <= exact_total(input.policy.catalog, input.current)
+      and is_no_slower(input.policy.catalog, menu, input.current)
       and (is_better(input.policy.catalog, menu, input.current)
         or not keeps_rules(input.policy, input.current)) {
     succeeds and result.menu == menu
@@ -97,8 +99,7 @@ pub fn Plan.choose(input: Input, proposal: List<Choice>?) -> Plan {
       and ((keeps_rules(input.policy, input.current) and always_has_a_choice(input.current))
         or (proposal is some(menu)
           and always_has_a_choice(menu)
-          and exact_total(input.policy.catalog, menu)
-            <= exact_total(input.policy.catalog, input.current))) {
+          and is_no_slower(input.policy.catalog, menu, input.current))) {
     always_has_a_choice(result.menu)
   }
 
