@@ -34,7 +34,16 @@ None.
   heard out of order.
 - A reserved heading keeps its key and its prompt, but its choices may move out unless they're
   reserved too.
+- Destinations and headings count as a menu's choices, and the keys that are reserved in every menu
+  don't. The main menu may have just one. A heading with one choice in the current menu isn't bad
+  input, and goes even if that saves no time.
+
+### Stages
 - The share of `--relearn` is counted exactly, so a destination with no calls may move even at 0.
+- A heading's menu is the same wherever it moves. It takes its keys and its retired keys along, and
+  those are dropped if the heading is.
+- A retired key isn't announced, doesn't count toward `max_keys`, and goes to no choice, even the
+  one that left it. Each list is saved in the order that keys are given out.
 
 ### The report
 - Every comparison is with the menu as it's supplied, and not as the old Go module would sort it.
@@ -50,14 +59,14 @@ None.
 - The current menu has to offer every destination once, with no clashing keys and no empty heading.
 - Names are matched exactly. A name that's unknown, in either file, is refused, as is an unknown
   field in the menu file.
-- A destination can't have a name such as "Menu 2" or "Menu 2-1", since the script would then seem to
-  send its callers to that menu. Nor can two destinations' names look the same. For both rules, and
-  for whether a name or a prompt is blank, invisible characters, extra spaces and the way that an
-  accent was typed are ignored. Case counts, and so does a letter's alphabet.
+- A destination can't have a name such as "Menu 2" or "Menu 2-1", since the script would then seem
+  to send its callers to that menu. Nor can two destinations' names look the same. For both rules,
+  and for whether a name or a prompt is blank, invisible characters, extra spaces and the way that
+  an accent was typed are ignored. Case counts, and so does a letter's alphabet.
 - `retired_keys` are checked with or without `--relearn`. A destination has no menu, so one that
   lists a key is refused.
 - The warnings about missing rows come before the search, a line for each, in the order of
-  `destinations`.
+  `destinations`. A row with 0 calls brings none.
 - A calls file with no calls is refused, as is one whose total time could overflow 64 bits.
 
 ### Saving
